@@ -1,0 +1,48 @@
+// Splits Arabic and English text into words, in a standard spelling, so that a search finds a word
+// however the reader or the journalist typed it.
+import unicode
+
+// A word in its standard spelling.
+pub type Word = Text
+
+const tatweel = '\u{640}'  // This only stretches an Arabic word, though Unicode calls it a letter.
+const zero_width_space = '\u{200b}'
+
+// Returns the words of `text` in order, with any repeats.
+pub fn split(text: Str) -> List<Word> {
+  unicode
+    .split_where(text, c => not is_part_of_word(c))
+    .map(typed => standard_spelling(typed))
+    .filter(word => not word.is_empty())
+}
+
+// Vowel marks and invisible characters, such as direction marks, don't end a word.
+fn is_part_of_word(c: Char) -> Bool {
+  unicode.is_letter(c)
+    or unicode.is_digit(c)
+    or (unicode.category(c) is :nonspacing_mark | :format and c != zero_width_space)
+}
+
+fn standard_spelling(typed: Str) -> Word {
+  if typed.is_ascii() { return typed.lower_ascii() }
+
+  // NFKD turns an accent or a hamza into a separate mark, which is then left out.
+  var word = ""
+  for c in unicode.fold_full(unicode.nfkd(typed)).chars {
+    if unicode.digit_value(c) is some(digit) {
+      word.add_int(digit)
+    } else if unicode.is_letter(c) and c != tatweel {
+      word.push_char(standard_letter(c))
+    }
+  }
+
+  word
+}
+
+// Arabic letters that writers use in place of each other.
+table standard_letter(letter: Char) -> Char {
+  '\u{671}' => '\u{627}'  // alef wasla, as alef
+  '\u{649}' => '\u{64a}'  // alef maksura, as yeh
+  '\u{629}' => '\u{647}'  // teh marbuta, as heh
+  else      => letter
+}
