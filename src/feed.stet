@@ -1,0 +1,91 @@
+// Reads a feed, which lists searches and stories in the order that they happen:
+//
+//     # A comment
+//     search amal: port strike -football
+//     story: Port workers vote to strike
+import unicode
+import ./news { Item, Search, Story, StoryNumber }
+import ./words { Word }
+
+pub type Feed {
+  pub readonly items: List<Item> = [],
+  pub readonly stories: List<Frozen<Story>> = [],
+  pub readonly searches: Map<Text, Frozen<Search>> = Map(),  // by name
+  // How the first search that required each word spelled it, since a standard spelling can look
+  // wrong to a reader.
+  pub readonly spellings: Map<Word, Text> = Map(),
+}
+
+pub table Problem | message: Str {
+  not_utf8        | "the line isn't UTF-8"
+  unknown_line    | "expected `story: HEADLINE` or `search NAME: WORDS`"
+  repeated_name   | "an earlier search has this name"
+  not_one_word    | "each term of a search must be one word, with a - before it to exclude it"
+  none_required   | "a search must require at least one word"
+  contradiction   | "a search can't both require and exclude a word"
+}
+
+pub data InvalidLine { line_number: Int, problem: Problem }
+
+pub fn parse(input: [u8]) -> Feed {
+  var feed = Feed {}
+  without_byte_order_mark = input.strip_prefix("\u{feff}") else input
+  for index, line in without_byte_order_mark.split('\n').list() {
+    feed.add_line(line) catch problem { fail InvalidLine { line_number: index + 1, problem } }
+  }
+
+  feed
+}
+
+fn Feed.add_line(edit self, bytes: [u8]) {
+  line = trim(bytes.utf8() else fail Problem.not_utf8)
+  if line.is_empty() or line.starts_with("#") { return }
+  (label, some(text)) = line.cut(':') else fail Problem.unknown_line
+  match terms(label) {
+    ["story"] => @add_story(trim(text))
+    ["search", name] => @add_search(name, text)
+    else => fail Problem.unknown_line
+  }
+}
+
+fn Feed.add_story(edit self, headline: Str) {
+  number = StoryNumber(@stories.size + 1)
+  story = Frozen.of(Story { number, headline, words: Set.of(words.split(headline)) })
+  @stories.push(story)
+  @items.push(:story(story))
+}
+
+fn Feed.add_search(edit self, name: Str, text: Str) {
+  if @searches.has(name) { fail Problem.repeated_name }
+  var required = Set<Word>(), excluded = Set<Word>()
+  for term in terms(text) {
+    [word] = words.split(term) else fail Problem.not_one_word
+    if term.starts_with("-") {
+      excluded.add(word)
+    } else {
+      required.add(word)
+      if not @spellings.has(word) { @spellings[word] = term }
+    }
+  }
+
+  if required.is_empty() { fail Problem.none_required }
+  if required.has_any(excluded) { fail Problem.contradiction }
+  search = Frozen.of(Search {
+    name,
+    required: required.keys(),
+    excluded: excluded.keys(),
+    saved_after: @stories.size,
+  })
+
+  @searches[name] = search
+  @items.push(:search(search))
+}
+
+fn terms(text: Str) -> List<Str> {
+  unicode.words(text).map(term => trim(term)).filter(term => not term.is_empty())
+}
+
+// Editors put invisible direction marks around Arabic text, and one mustn't hide a term's `-`.
+fn trim(text: Str) -> Str {
+  unicode.trim_where(text, c => c.is_space() or unicode.is_default_ignorable(c))
+}

@@ -1,0 +1,56 @@
+test "stories are numbered, and a search follows those after it" {
+  feed = parse("# Monday\n\nstory: Rain: at last\nsearch amal: Rain -snow rain\nstory: مطر\n")
+  expect feed.items.size == 3
+  expect feed.stories.map(story => story.number) == [1, 2]
+  expect feed.stories[0].headline == "Rain: at last"
+  expect feed.searches["amal"].value
+    == Search { name: "amal", required: ["rain"], excluded: ["snow"], saved_after: 1 }
+}
+
+test "a search matches a story that has its required words and none of its excluded ones" {
+  feed = parse("""
+    search amal: ميناء strike -football
+    story: Strike at the ميناء
+    story: Strike ends
+    story: Football strike at the ميناء
+    story:
+    """)
+
+  search = feed.searches["amal"]
+  expect feed.stories.map(story => search.matches(story)) == [true, false, false, false]
+}
+
+test "a word is shown as it was first typed" {
+  expect parse("search a: عاصفة\nsearch b: عاصفه").spellings.values() == ["عاصفة"]
+}
+
+test "a byte-order mark, CR LF and direction marks are accepted" {
+  feed = parse("\u{feff}search أمل: \u{200f} مطر \u{200f}-ثلج\r\n\u{200f}story: مطر\r\n")
+  expect feed.searches["أمل"].excluded == ["ثلج"]
+  expect feed.stories[0].headline == "مطر"
+}
+
+fn problem_with(line: [u8]) -> Problem? {
+  _ = parse(concat(["search first: rain\n", line])) catch e {
+    expect e.line_number == 2
+    return e.problem
+  }
+
+  none
+}
+
+test "a line that's wrong is refused" {
+  expect problem_with([0xff]) == :not_utf8
+  expect problem_with(each("rain", "news: rain", "search: a", "search a b: c")) == :unknown_line
+  expect problem_with("search first: snow") == :repeated_name
+  expect problem_with(each("search a: covid-19", "search a: rain - snow")) == :not_one_word
+  expect problem_with(each("search a:", "search a: -snow")) == :none_required
+  expect problem_with("search a: snow -Snow") == :contradiction
+}
+
+test "a damaged feed is read or refused" (position: u16, new_byte: u8?) {
+  var input = copy "# Monday\nsearch amal: مطر -snow\nstory: مطر today\n".bytes
+  index = Int(position) % input.size
+  if new_byte is some(byte) { input[index] = byte } else { input.truncate(index) }
+  _ = parse(input) catch e { expect 1 <= e.line_number <= 4 }
+}

@@ -1,0 +1,30 @@
+// Stories, saved searches, and what it means for one to match the other.
+import ./words { Word }
+
+// Stories are numbered from 1 as they're published, so 0 means "before the first story".
+pub type StoryNumber = Size
+
+pub data Story { number: StoryNumber, headline: Text, words: Set<Word> }
+
+pub data Search {
+  name: Text,
+  required: List<Word>,
+  excluded: List<Word>,
+  saved_after: StoryNumber,  // A search only follows the stories that come after this one.
+} where required.size > 0
+
+// Several nodes hold the same story or search, and none of them changes it.
+pub type Item = story(Frozen<Story>) | search(Frozen<Search>)
+
+// The story has every word that the search requires, and none that it excludes.
+pub spec fn is_match(search: Search, story: Story) -> Bool {
+  (every word in search.required { story.words.has(word) })
+    and (every word in search.excluded { not story.words.has(word) })
+}
+
+// One call of this is one comparison.
+pub fn Search.matches(self, story: Story) -> Bool {
+  claim result == is_match(self, story)
+
+  @required.all(word => story.words.has(word)) and not @excluded.any(word => story.words.has(word))
+}
