@@ -28,3 +28,19 @@ pub fn Search.matches(self, story: Story) -> Bool {
 
   @required.all(word => story.words.has(word)) and not @excluded.any(word => story.words.has(word))
 }
+
+// The numbers of the stories that match, of those after `after` and up to `through`.
+pub spec fn matches_between(
+  search: Search,
+  stories: [Frozen<Story>],
+  after: Int,
+  through: Int,
+) -> [StoryNumber] {
+  last = stories.last() else return []
+  earlier = matches_between(search, stories[..stories.size - 1], after, through)
+  if after < last.number <= through and is_match(search, last) {
+    earlier + [last.number]
+  } else {
+    earlier
+  }
+}

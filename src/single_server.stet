@@ -1,0 +1,16 @@
+// What one server would find by comparing a search with every story. Each run is checked against
+// this, so it stays plain, and shares nothing with the servers but `Search.matches`.
+import ./news { Search, Story, StoryNumber, matches_between }
+
+pub fn find(search: Search, stories: [Frozen<Story>]) -> List<StoryNumber> {
+  claim result == matches_between(search, stories, search.saved_after, Int.max_value())
+
+  var found = List<StoryNumber>()
+  for at, story in stories {
+    invariant found == matches_between(search, stories[..at], search.saved_after, Int.max_value())
+
+    if story.number > search.saved_after and search.matches(story) { found.push(story.number) }
+  }
+
+  found
+}
