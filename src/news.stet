@@ -44,3 +44,9 @@ pub spec fn matches_between(
     earlier
   }
 }
+
+pub spec fn is_in_order(stories: [Frozen<Story>]) -> Bool {
+  every later in 0..stories.size {
+    every earlier in 0..later { stories[earlier].number < stories[later].number }
+  }
+}
