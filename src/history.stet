@@ -8,6 +8,8 @@ pub type Window = Size where it >= 1
 pub type History { pub readonly stories: List<Frozen<Story>> = [] }
   claim is_in_order(@stories)
 
+pub fn History.new() -> History { History {} }
+
 pub fn History.add(edit self, story: Frozen<Story>) {
   require @stories.size == 0 or @stories[@stories.size - 1].number < story.number
   claim @stories == old @stories + [story]

@@ -1,0 +1,65 @@
+import ./feed
+import ./news { Story }
+
+const policy = Policy { window: 6, hot: 2 }
+
+fn filing_of(terms: Str) -> Filing { Filing(feed.parse("search amal: {terms}").searches["amal"]) }
+
+fn history_of(headlines: [Str]) -> History {
+  var history = History()
+  for story in feed.parse(headlines.map(headline => "story: {headline}\n").join("")).stories {
+    history.add(story)
+  }
+
+  history
+}
+
+fn counts_of(port: Size, strike: Size) -> Map<Word, Size> {
+  Map.of_pairs([("port", port), ("strike", strike)])
+}
+
+test "a search sees each story once" {
+  var filing = filing_of("port -wine")
+  history = history_of(["port", "port wine", "port strike"])
+  expect filing.catch_up(history, policy) == Progress { matches: [1, 3], comparisons: 3 }
+  expect filing.catch_up(history, policy) == Progress {}
+}
+
+test "a search stops at the story that makes its word hot" {
+  var filing = filing_of("port strike")
+  expect filing.catch_up(history_of(["port", "port strike", "port strike"]), policy)
+    == Progress { matches: [2], comparisons: 2, needs_review: true }
+  expect filing.compared_through == 2
+}
+
+test "a search that stays is reviewed when the count doubles, and then once in each window" {
+  var filing = filing_of("port strike"), reviews = List<StoryNumber>()
+  history = history_of(List.filled(17, "port"))
+  while filing.catch_up(history, policy).needs_review {
+    reviews.push(filing.compared_through)
+    count = Size(history.recent_count(filing.compared_through, policy.window))
+    filing.refile(counts_of(count, count))
+  }
+
+  expect reviews == [2, 4, 10, 16]
+}
+
+test "a search moves to a rarer word, and stays on a tie" {
+  var filing = filing_of("port strike")
+  filing.refile(counts_of(3, 2))
+  expect filing.word == "strike"
+  filing.refile(counts_of(2, 2))
+  expect filing.word == "strike"
+}
+
+test "of equally rare words, a search moves to the first" {
+  var filing = filing_of("port strike dock")
+  filing.refile(Map.of_pairs([("dock", 1), ("port", 2), ("strike", 1)]))
+  expect filing.word == "strike"
+}
+
+test "a search never moves to a word that it excludes" {
+  var filing = filing_of("port -strike")
+  filing.refile(counts_of(9, 0))
+  expect filing.word == "port"
+}
