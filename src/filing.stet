@@ -23,6 +23,7 @@ pub type Filing {
 }
   // A search is filed only under a word that it requires.
   claim @search.required.has(@word)
+  claim @compared_through >= @search.saved_after
 
 pub data Progress {
   matches: List<StoryNumber> = [],
@@ -47,6 +48,8 @@ pub fn Filing.new(search: Frozen<Search>) -> Filing {
 pub fn Filing.catch_up(edit self, history: History, policy: Policy) -> Progress {
   claim identical(@search, old @search) and @word == old @word
   claim @compared_through >= old @compared_through
+  claim @compared_through == old @compared_through
+    or any story in history.stories { story.number == @compared_through }
   claim result.matches
     == matches_between(@search, history.stories, old @compared_through, @compared_through)
   claim result.needs_review or every story in history.stories { story.number <= @compared_through }

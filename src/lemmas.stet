@@ -1,5 +1,6 @@
 // Facts about `matches_between`, which proofs use to join one stretch of stories to the next.
-import ./news { Search, Story, is_in_order, is_match, matches_between }
+import ./news { Search, Story, is_in_order, is_match, matches_between, stories_with }
+import ./words { Word }
 
 pub proof fn empty_stretch(search: Search, stories: [Frozen<Story>], after: Int, through: Int) {
   require every story in stories { story.number <= after or story.number > through }
@@ -40,5 +41,23 @@ pub proof fn stretches_join(
     earlier = stories[..stories.size - 1]
     stretches_join(search, earlier, after, cut, through)
     if last.number <= cut { empty_stretch(search, earlier, cut, through) }
+  }
+}
+
+// This is why a search may be filed under any word that it requires, and under no other.
+pub proof fn one_word_is_enough(
+  search: Search,
+  word: Word,
+  news: [Frozen<Story>],
+  heard_through: Int,
+  after: Int,
+  through: Int,
+) {
+  require search.required.has(word), through <= heard_through
+  claim matches_between(search, stories_with(word, news, heard_through), after, through)
+    == matches_between(search, news, after, through)
+
+  if news.size > 0 {
+    one_word_is_enough(search, word, news[..news.size - 1], heard_through, after, through)
   }
 }

@@ -50,3 +50,10 @@ pub spec fn is_in_order(stories: [Frozen<Story>]) -> Bool {
     every earlier in 0..later { stories[earlier].number < stories[later].number }
   }
 }
+
+// What the server for `word` has been sent of `news`, once it has heard up to story `through`.
+pub spec fn stories_with(word: Word, news: [Frozen<Story>], through: Int) -> [Frozen<Story>] {
+  last = news.last() else return []
+  earlier = stories_with(word, news[..news.size - 1], through)
+  if last.number <= through and last.words.has(word) { earlier + [last] } else { earlier }
+}

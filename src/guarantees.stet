@@ -1,0 +1,75 @@
+// What a reader can rely on, stated over all of the news and not just one word's share of it.
+// Nothing calls these. They're here to be proved.
+import ./filing { Filing, Policy }
+import ./history { History }
+import ./lemmas
+import ./news { Search, Story, StoryNumber, is_in_order, is_match, matches_between, stories_with }
+
+// What a single server would have found for this search, as far as the filing has got.
+spec fn found_so_far(filing: Filing, news: [Frozen<Story>]) -> [StoryNumber] {
+  matches_between(filing.search, news, filing.search.saved_after, filing.compared_through)
+}
+
+// Catching up adds just what a single server would have found next, and unless it stops for a
+// review, leaves nothing out. A new filing has found nothing, and refiling changes neither the
+// search nor `compared_through`, so this holds across any number of moves.
+pub fn catching_up_misses_nothing(
+  before: Filing,
+  history: History,
+  policy: Policy,
+  news: [Frozen<Story>],
+  heard_through: StoryNumber,
+) -> ProofOnly<Bool> {
+  proved require is_in_order(news)
+  proved require identical(history.stories, stories_with(before.word, news, heard_through))
+  proved require before.compared_through <= heard_through
+  claim result
+
+  var after = copy before
+  progress = after.catch_up(history, policy)
+  spec search = before.search
+  spec (start, cut, end) = (search.saved_after, before.compared_through, after.compared_through)
+  proof heard_no_further(before.word, news, heard_through)
+  proof lemmas.one_word_is_enough(search, before.word, news, heard_through, cut, end)
+  proof lemmas.stretches_join(search, news, start, cut, end)
+  prove progress.needs_review or matches_between(search, news, end, heard_through) == [] by {
+    if not progress.needs_review {
+      lemmas.empty_stretch(search, history.stories, end, heard_through)
+    }
+
+    lemmas.one_word_is_enough(search, before.word, news, heard_through, end, heard_through)
+  }
+
+  proof lemmas.stretches_join(search, news, start, end, heard_through)
+  proof_only(
+    found_so_far(before, news) + progress.matches == found_so_far(after, news)
+      and (progress.needs_review
+        or found_so_far(after, news) == matches_between(search, news, start, heard_through)),
+  )
+}
+
+proof fn heard_no_further(word: Text, news: [Frozen<Story>], through: Int) {
+  claim every story in stories_with(word, news, through) { story.number <= through }
+}
+
+// Those matches have every story that the reader asked for, no other, and none twice.
+pub proof fn each_match_is_listed_once(
+  search: Search,
+  news: [Frozen<Story>],
+  after: Int,
+  through: Int,
+  number: StoryNumber,
+) {
+  require is_in_order(news)
+  claim matches_between(search, news, after, through).count_of(number)
+    == if after < number <= through
+        and any story in news { story.number == number and is_match(search, story) } {
+          1
+        } else {
+          0
+        }
+
+  if news.size > 0 {
+    each_match_is_listed_once(search, news[..news.size - 1], after, through, number)
+  }
+}
