@@ -88,7 +88,7 @@ fn Filing.is_due(self, count: Int, policy: Policy) -> Bool {
 // Ends a review by filing the search under its rarest word. `counts` has the recent count of each
 // required word at story `compared_through`.
 pub fn Filing.refile(edit self, counts: Map<Word, Size>) {
-  require every word in @search.required { counts.has(word) }
+  proved require every word in @search.required { counts.has(word) }
   claim identical(@search, old @search) and @compared_through == old @compared_through
   claim every word in @search.required { counts[@word] <= counts[word] }
 

@@ -37,7 +37,7 @@ test "a search that stays is reviewed when the count doubles, and then once in e
   history = history_of(List.filled(17, "port"))
   while filing.catch_up(history, policy).needs_review {
     reviews.push(filing.compared_through)
-    count = Size(history.recent_count(filing.compared_through, policy.window))
+    count = history.recent_count(filing.compared_through, policy.window)
     filing.refile(counts_of(count, count))
   }
 

@@ -26,7 +26,7 @@ pub fn History.position_after(self, number: Int) -> Size {
 }
 
 // Returns how many of the `window` stories that end with story `as_of` had the word.
-pub fn History.recent_count(self, as_of: StoryNumber, window: Window) -> Int {
+pub fn History.recent_count(self, as_of: StoryNumber, window: Window) -> Size {
   claim result == @stories.count(story => as_of - window < story.number <= as_of)
 
   @position_after(as_of) - @position_after(as_of - window)

@@ -1,0 +1,158 @@
+// The rules that each matching server follows. A search moves in three steps:
+//
+// 1. Story N makes its word hot. Its server stops comparing it there, and asks the servers of all
+//    its required words for their recent counts at N.
+// 2. Each answers once it has all of its own stories up to N. So they agree on the story that's
+//    counted, however far ahead or behind they are.
+// 3. The search is handed to the rarest word's server, which may be the same one, and catches up
+//    on that word's stories from N + 1.
+//
+// So a search is always in one place: on a shelf, under review, or in a handover.
+import ./filing { Filing }
+import ./history { History }
+import ./news { Story, StoryNumber }
+import ./protocol { Answer, Cluster, CountedWord, Message, Move, Question, ServerId, ToServer }
+import ./words { Word }
+
+pub type Server {
+  id: ServerId,
+  cluster: Cluster,
+  heard_through: StoryNumber = 0,  // No story up to this one is still on its way here.
+  shelves: Map<Word, Shelf> = Map(),
+  reviews: Map<Text, Review> = Map(),    // by the search's name
+  early_questions: List<Question> = [],  // These are about stories after `heard_through`.
+  is_asking_desk: Bool = false,
+  pub readonly comparisons: Int = 0,
+}
+  // A search sits on the shelf of the word that it's filed under.
+  claim every word, shelf in @shelves {
+    every filing in shelf.filings { filing.word == word }
+  }
+
+type Shelf { history: History = History(), filings: List<Filing> = [] }
+type Review { filing: Filing, reason: Reason, counts: Map<Word, Size> = Map() }
+type Reason = new_search | hot_word
+
+pub fn Server.new(id: ServerId, cluster: Cluster) -> Server { Server { id, cluster } }
+
+// Adds what the server sends in response to `out`.
+pub fn Server.handle(edit self, message: ToServer, edit out: List<Message>) {
+  match message {
+    :story(story) => @add_story(story, edit out)
+    :new_search(search) => {
+      @heard_through = search.saved_after
+      @start_review(Filing(search), :new_search, edit out)
+    }
+    :latest_is(number) => {
+      @heard_through = number
+      @is_asking_desk = false
+    }
+    :question(question) => @early_questions.push(question)
+    :answer(answer) => @add_answer(answer, edit out)
+    :handover(filing) => @shelve(filing, edit out)
+  }
+
+  @answer_questions(edit out)
+}
+
+fn Server.add_story(edit self, story: Frozen<Story>, edit out: List<Message>) {
+  @heard_through = story.number
+  for word in story.words {
+    if @cluster.home_of(word) != @id { continue }
+    edit shelf = @shelves.get_or_insert(word, Shelf {})
+    shelf.history.add(story)
+    filings = replace(edit shelf.filings, [])
+    for filing in take filings { @shelve(filing, edit out) }
+  }
+}
+
+// Brings a search up to date, and leaves it under its word unless that calls for a review.
+fn Server.shelve(edit self, take filing: Filing, edit out: List<Message>) {
+  edit shelf = @shelves.get_or_insert(filing.word, Shelf {})
+  progress = filing.catch_up(shelf.history, @cluster.policy)
+  @comparisons += progress.comparisons
+  for story in progress.matches { out.push(:to_desk(:matched(filing.search.name, story))) }
+  if progress.needs_review {
+    @start_review(filing, :hot_word, edit out)
+  } else {
+    shelf.filings.push(filing)
+  }
+}
+
+fn Server.start_review(edit self, take filing: Filing, reason: Reason, edit out: List<Message>) {
+  search = copy filing.search.name
+  for word in filing.search.required {
+    question = Question { asker: @id, search, word, as_of: filing.compared_through }
+    out.push(:to_server(@cluster.home_of(word), :question(question)))
+  }
+
+  @reviews[search] = Review { filing, reason }
+}
+
+fn Server.answer_questions(edit self, edit out: List<Message>) {
+  for question in @early_questions {
+    if question.as_of > @heard_through { continue }
+    count = @recent_count(question.word, question.as_of)
+    answer = Answer { search: question.search, word: question.word, count }
+    out.push(:to_server(question.asker, :answer(answer)))
+  }
+
+  @early_questions.retain(question => question.as_of > @heard_through)
+
+  // A story that has none of this server's words never comes, so only the desk can end the wait.
+  if not @early_questions.is_empty() and not @is_asking_desk {
+    @is_asking_desk = true
+    out.push(:to_desk(:what_is_latest(@id)))
+  }
+}
+
+fn Server.recent_count(self, word: Str, as_of: StoryNumber) -> Size {
+  proved require as_of <= @heard_through  // A count is never given while it could still grow.
+
+  shelf = @shelves.get(word) else return 0
+  shelf.history.recent_count(as_of, @cluster.policy.window)
+}
+
+fn Server.add_answer(edit self, answer: Answer, edit out: List<Message>) {
+  var review = @reviews.swap_remove(answer.search) else panic("an answer is for an open review")
+  review.counts[answer.word] = answer.count
+  if review.filing.search.required.all(word => review.counts.has(word)) {
+    out.append(review.finish(@cluster))
+  } else {
+    @reviews[answer.search] = review
+  }
+}
+
+// Returns any report for the desk, and then the handover.
+fn Review.finish(take self, cluster: Cluster) -> List<Message> {
+  proved require every word in @filing.search.required { @counts.has(word) }
+  claim every message in result {
+    if message is :to_desk(:moved(move)) { move.to.count < move.from.count }
+  }
+
+  // The search goes to one server, that of its word, which takes over where this one stopped.
+  claim result.count(message => message is :to_server(_, _)) == 1
+  claim result.last() is some(:to_server(id, :handover(handed)))
+    and id == cluster.home_of(handed.word)
+    and identical(handed.search, old @filing.search)
+    and handed.compared_through == old @filing.compared_through
+
+  from = @counted_word()
+  @filing.refile(@counts)
+  to = @counted_word()
+  search = @filing.search.name
+  var messages = List<Message>()
+  match @reason {
+    :new_search => messages.push(:to_desk(:filed(search, to.word)))
+    :hot_word => if to.word != from.word {
+      messages.push(:to_desk(:moved(Move { search, after: @filing.compared_through, from, to })))
+    }
+  }
+
+  messages.push(:to_server(cluster.home_of(to.word), :handover(@filing)))
+  messages
+}
+
+fn Review.counted_word(self) -> CountedWord {
+  CountedWord { word: @filing.word, count: @counts[@filing.word] }
+}

@@ -1,0 +1,75 @@
+import ./feed
+import ./filing { Policy }
+
+// With one server, every message for a server is addressed to 0.
+const alone = Cluster { servers: 1, policy: Policy { window: 10, hot: 2 } }
+
+const strike_news = """
+  search amal: port strike
+  story: Port opens
+  story: Port strike
+  story: Port strike goes on
+  story: Port is quiet
+  """
+
+fn Server.replies(edit self, message: ToServer) -> List<Message> {
+  var out = List<Message>()
+  @handle(message, edit out)
+  out
+}
+
+fn question_about(word: Str, as_of: StoryNumber) -> Question {
+  Question { asker: 0, search: "amal", word, as_of }
+}
+
+fn answer_of(word: Str, count: Size) -> ToServer { :answer(Answer { search: "amal", word, count }) }
+
+test "a server that's ahead gives the count at the story that was asked about" {
+  var server = Server(0, alone)
+  for story in feed.parse(strike_news).stories { _ = server.replies(:story(story)) }
+  expect server.replies(:question(question_about("port", 2)))
+    == [:to_server(0, answer_of("port", 2))]
+}
+
+test "a server that's behind asks the desk once, and answers when it has caught up" {
+  var server = Server(0, alone)
+  expect server.replies(:question(question_about("port", 3))) == [:to_desk(:what_is_latest(0))]
+  expect server.replies(:story(feed.parse(strike_news).stories[0])).is_empty()
+  expect server.replies(:latest_is(3)) == [:to_server(0, answer_of("port", 1))]
+}
+
+test "a server asks the desk again if its reply is older than the question" {
+  var server = Server(0, alone)
+  _ = server.replies(:question(question_about("port", 3)))
+  _ = server.replies(:question(question_about("strike", 5)))
+  expect server.replies(:latest_is(4))
+    == [:to_server(0, answer_of("port", 0)), :to_desk(:what_is_latest(0))]
+}
+
+test "stories that arrive during a move are compared once, under the new word" {
+  news = feed.parse(strike_news)
+  var server = Server(0, alone)
+  _ = server.replies(:handover(Filing(news.searches["amal"])))
+  expect server.replies(:story(news.stories[0])).is_empty()
+  expect server.replies(:story(news.stories[1])) == [
+    :to_desk(:matched("amal", 2)),
+    :to_server(0, :question(question_about("port", 2))),
+    :to_server(0, :question(question_about("strike", 2))),
+  ]
+
+  for story in news.stories[2..] { expect server.replies(:story(story)).is_empty() }
+  expect server.replies(answer_of("strike", 1)).is_empty()
+  [:to_desk(:moved(move)), :to_server(0, handover)] = server.replies(answer_of("port", 2)) else {
+    panic("expected a move and a handover")
+  }
+
+  expect move == Move {
+    search: "amal",
+    after: 2,
+    from: CountedWord { word: "port", count: 2 },
+    to: CountedWord { word: "strike", count: 1 },
+  }
+
+  expect server.replies(handover)[0] == :to_desk(:matched("amal", 3))
+  expect server.comparisons == 3
+}
