@@ -1,0 +1,58 @@
+import ./feed
+import ./filing { Policy }
+
+const alone = Cluster { servers: 1, policy: Policy { window: 10, hot: 2 } }
+
+// Returns a desk that has sent a search and a story that matches, and the packet that holds both.
+fn desk_with_news() -> (Node, Packet) {
+  var desk = Node.start(:desk, alone, Journal())
+  for item in feed.parse("search amal: rain\nstory: Rain").items { desk.publish(item) }
+  [packet] = desk.sync() else panic("expected one packet")
+  (desk, packet)
+}
+
+fn Node.restarted(self, lost: Size) -> Node { Node.start(@address, alone, @crash(lost)) }
+
+fn Node.exchange(edit self, packet: Packet) -> Packet {
+  @receive(packet)
+  [reply] = @sync() else panic("expected one reply")
+  reply
+}
+
+test "a server reports a match, and acknowledges what it was sent" {
+  (_, news) = desk_with_news()
+  var server = Node.start(:server(0), alone, Journal())
+  reply = server.exchange(news)
+  expect reply.acknowledged == 2
+  expect reply.batch.messages == [:to_desk(:filed("amal", "rain")), :to_desk(:matched("amal", 1))]
+}
+
+test "a server that crashes before its sync does the same when it's sent the news again" {
+  (_, news) = desk_with_news()
+  var steady = Node.start(:server(0), alone, Journal()), crashing = copy steady
+  crashing.receive(news)
+  crashing = crashing.restarted(each(0, 1, 2))
+  expect crashing.exchange(news) == steady.exchange(news)
+}
+
+test "a match that's sent again after a crash is only recorded once" {
+  (first_desk, news) = desk_with_news()
+  var desk = first_desk, server = Node.start(:server(0), alone, Journal())
+  _ = desk.exchange(server.exchange(news))
+  server = server.restarted(0)
+  if each(false, true) { desk = desk.restarted(0) }
+
+  [repeat] = server.sync() else panic("expected the reports again")
+  server.receive(desk.exchange(repeat))
+  expect desk.role is :desk(state) and state.matches["amal"] == [1]
+  expect not server.awaits_acknowledgment() and not desk.awaits_acknowledgment()
+}
+
+test "a packet that was lost is sent again" {
+  (first_desk, news) = desk_with_news()
+  var desk = first_desk
+  expect desk.awaits_acknowledgment() and desk.sync().is_empty()
+  desk.time_out()
+  desk.time_out()
+  expect desk.sync() == [news]
+}
