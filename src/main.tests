@@ -3,23 +3,38 @@ import server/scenarios { CommandResult, run_command, start_command }
 
 const rain = """
   story: Rain at last
-  search amal: rain -snow
+  search amal: rain Flood -drill
   search omar: ثلج
-  story: More rain
-  story: Rain turns to snow
-  story: Rain again
+  search lina: عاصفة غزة
+  story: Flood drill in the rain
+  story: Flood warning
+  story: عاصفة عاصفة
+  story: Flood waters rise
+  story: Rain adds to the flood
+  story: Flood ebbs
+  story: عاصفة رملية
+  story: عاصفه ثالثة
+  story: عاصفة تضرب غزة
   """
 
 fn with_tool(scene: fn()) {
   scenarios.run(main, autostart: false, files: [("rain.txt", rain)], scene)
 }
 
-test "lists each search's matches" with scenarios {
+test "lists the matches and the moves" with scenarios {
   expected = """
     Matches
-      search  stories
-      amal    2 4
-      omar    none
+      search  first filed under  stories
+      amal    Flood              6
+      omar    ثلج                none
+      lina    عاصفة              10
+
+    Moves
+      after story  search  from (count)  to (count)
+      5            amal    Flood (3)     rain (2)
+      9            lina    عاصفة (3)     غزة (0)
+
+    Every search matched exactly the stories that a single server finds, once each.
 
     """
 
@@ -37,6 +52,23 @@ test "a feed that's missing or wrong exits with 2" with scenarios {
       exit_code: 2,
       stderr: "refile: line 2: a search must require at least one word\n",
     }
+  })
+}
+
+test "the window and the hot count decide what moves" with scenarios {
+  with_tool(() => {
+    expect run_command("rain.txt --hot 6").stdout.contains("Moves\n  none\n")
+    expect run_command("rain.txt --window 2").stdout.contains("Moves\n  none\n")
+  })
+}
+
+test "an option that's out of range exits with 2" with scenarios {
+  option =
+    each("servers 0", "window 0", "hot 0", "loss 101", "duplicates -1", "delay 0", "crashes -1")
+  with_tool(() => {
+    result = run_command("rain.txt --{option}")
+    expect result.exit_code == 2 and result.stdout == ""
+    expect result.stderr.contains("--{option.cut(' ').0}")
   })
 }
 

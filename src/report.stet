@@ -1,17 +1,46 @@
-// Lays out what happened as text.
+// Lays out a run as text.
 import unicode
+import ./audit { Difference }
 import ./feed { Feed }
 import ./news { StoryNumber }
-import ./single_server
+import ./outcome { Outcome }
+import ./protocol { CountedWord }
+import ./simulation { Run }
 
-pub fn render(feed: Feed) -> Text { matches_section(feed) }
+pub fn render(feed: Feed, run: Run, differences: [Difference]) -> Text {
+  [matches_section(feed, run.outcome), moves_section(feed, run.outcome), verdict(differences)].join(
+    "\n"
+  )
+}
 
-fn matches_section(feed: Feed) -> Text {
-  rows = feed.searches.map((name, search) => {
-    row([name, story_list(single_server.find(search, feed.stories))])
+fn matches_section(feed: Feed, outcome: Outcome) -> Text {
+  rows = feed.searches.filter_map((name, _) => {
+    found = try outcome.searches.get(name)  // The verdict names a search that was lost.
+    row([name, feed.spellings[found.first_word], story_list(found.matches)])
   })
 
-  section("Matches", ["search", "stories"], rows)
+  section("Matches", ["search", "first filed under", "stories"], rows)
+}
+
+fn moves_section(feed: Feed, outcome: Outcome) -> Text {
+  rows = outcome.moves.map(move => {
+    row(["{move.after}", move.search, with_count(feed, move.from), with_count(feed, move.to)])
+  })
+
+  section("Moves", ["after story", "search", "from (count)", "to (count)"], rows)
+}
+
+fn verdict(differences: [Difference]) -> Text {
+  if differences.is_empty() {
+    return "Every search matched exactly the stories that a single server finds, once each.\n"
+  }
+
+  rows = differences.map(difference => row([difference.search, story_list(difference.expected)]))
+  section("WRONG: these searches differ from a single server", ["search", "expected"], rows)
+}
+
+fn with_count(feed: Feed, counted: CountedWord) -> Text {
+  "{feed.spellings[counted.word]} ({counted.count})"
 }
 
 fn story_list(numbers: [StoryNumber]) -> Text {

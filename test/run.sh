@@ -20,7 +20,7 @@ expect_text() {
 
 printf 'search amal: مطر\nstory: Snow\nstory: مَطَر\n' > feed
 expect_exit 0 "$PROGRAM" feed
-expect_text out 'amal    2'
+expect_text out 'amal    مطر                2'
 
 expect_exit 2 "$PROGRAM" missing
 expect_text err 'no such file or folder'

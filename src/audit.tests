@@ -1,0 +1,22 @@
+import ./feed
+import ./outcome { SearchOutcome }
+
+fn differences_from(reported: List<StoryNumber>?) -> List<Difference> {
+  news = feed.parse("search amal: rain\nstory: Rain\nstory: Snow\nstory: More rain")
+  var outcome = Outcome { searches: Map(), moves: [], comparisons: [] }
+  if reported is some(matches) {
+    outcome.searches["amal"] = SearchOutcome { first_word: "rain", matches }
+  }
+
+  differences(news.searches.values(), news.stories, outcome)
+}
+
+test "a single server's matches pass" { expect differences_from([1, 3]).is_empty() }
+
+test "a missed, repeated or false match is noticed, and so is a search that was lost" {
+  wrong = [Difference { search: "amal", expected: [1, 3] }]
+  expect differences_from([1]) == wrong
+  expect differences_from([1, 3, 3]) == wrong
+  expect differences_from([1, 2, 3]) == wrong
+  expect differences_from(none) == wrong
+}
