@@ -11,7 +11,7 @@ pub data Policy {
   hot: HotCount,  // the recent count at which a word is common enough to move away from
 }
 
-pub type HotCount = Size where it >= 1
+pub type HotCount = Int where it >= 1
 
 pub type Filing {
   pub readonly search: Frozen<Search>,

@@ -3,7 +3,7 @@
 import ./news { Story, StoryNumber, is_in_order }
 
 // How many of the latest stories count as recent.
-pub type Window = Size where it >= 1
+pub type Window = Int where it >= 1
 
 pub type History { pub readonly stories: List<Frozen<Story>> = [] }
   claim is_in_order(@stories)

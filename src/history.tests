@@ -14,7 +14,7 @@ test "a recent count covers the window that ends at its story" {
 }
 
 test "a window may be longer than all the news" {
-  expect history_of([1, 4, 5, 9]).recent_count(5, 1 << 56) == 3
+  expect history_of([1, 4, 5, 9]).recent_count(5, Int.max_value()) == 3
 }
 
 test "a word that was never seen has a count of 0" { expect History {}.recent_count(7, 3) == 0 }

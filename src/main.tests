@@ -21,7 +21,8 @@ fn with_tool(scene: fn()) {
   scenarios.run(main, autostart: false, files: [("rain.txt", rain)], scene)
 }
 
-test "lists the matches and the moves" with scenarios {
+test "lists the matches, the moves and the comparisons, whatever the faults" with scenarios {
+  faults = each("", "--seed 2 --crashes 20", "--loss 100 --duplicates 100 --delay 50")
   expected = """
     Matches
       search  first filed under  stories
@@ -34,13 +35,37 @@ test "lists the matches and the moves" with scenarios {
       5            amal    Flood (3)     rain (2)
       9            lina    عاصفة (3)     غزة (0)
 
-    Every search matched exactly the stories that a single server finds, once each.
+    Comparisons
+      made by                         count
+      server 1                        0
+      server 2                        1
+      server 3                        3
+      server 4                        4
+      all servers                     8
+      all servers, had nothing moved  9
+      a single server                 27
 
     """
 
   with_tool(() => {
-    expect run_command("rain.txt") == CommandResult { stdout: expected }
-    expect run_command("", input: rain) == CommandResult { stdout: expected }
+    result = run_command("rain.txt {faults}")
+    expect result.exit_code == 0 and result.stderr == ""
+    expect result.stdout.cut_text("\nCrashes\n").0 == expected
+    expect result.stdout.ends_with(
+      "\n\nEvery search matched exactly the stories that a single server finds, once each.\n"
+    )
+    expect run_command(faults, input: rain) == result
+  })
+}
+
+test "lists the faults that it injected" with scenarios {
+  with_tool(() => {
+    calm = run_command("rain.txt --crashes 0 --loss 0 --duplicates 0").stdout
+    expect calm.contains("Crashes\n  none\n") and calm.contains(" sent, 0 lost and 0 duplicated")
+    stormy = run_command("rain.txt --crashes 7 --loss 50 --duplicates 50").stdout
+    (_, some(crashes)) = stormy.cut_text("inputs replayed\n") else panic("no crashes are listed")
+    expect crashes.cut_text("\n\n").0.lines().size == 7
+    expect not stormy.contains(" 0 lost") and not stormy.contains(" 0 duplicated")
   })
 }
 

@@ -1,16 +1,25 @@
 // Lays out a run as text.
 import unicode
 import ./audit { Difference }
+import ./baselines
 import ./feed { Feed }
 import ./news { StoryNumber }
+import ./node { Address }
 import ./outcome { Outcome }
 import ./protocol { CountedWord }
 import ./simulation { Run }
 
 pub fn render(feed: Feed, run: Run, differences: [Difference]) -> Text {
-  [matches_section(feed, run.outcome), moves_section(feed, run.outcome), verdict(differences)].join(
-    "\n"
-  )
+  sections = [
+    matches_section(feed, run.outcome),
+    moves_section(feed, run.outcome),
+    comparisons_section(feed, run.outcome),
+    crashes_section(run),
+    packets_section(run),
+    verdict(differences),
+  ]
+
+  sections.join("\n")
 }
 
 fn matches_section(feed: Feed, outcome: Outcome) -> Text {
@@ -30,6 +39,33 @@ fn moves_section(feed: Feed, outcome: Outcome) -> Text {
   section("Moves", ["after story", "search", "from (count)", "to (count)"], rows)
 }
 
+fn comparisons_section(feed: Feed, outcome: Outcome) -> Text {
+  var rows = List<List<Text>>()
+  for id, count in outcome.comparisons { rows.push(row([node_name(:server(id)), "{count}"])) }
+  rows.push(row(["all servers", "{outcome.comparisons.sum()}"]))
+  rows.push(row(["all servers, had nothing moved", "{baselines.without_moves(feed, outcome)}"]))
+  rows.push(row(["a single server", "{baselines.on_single_server(feed)}"]))
+  section("Comparisons", ["made by", "count"], rows)
+}
+
+fn crashes_section(run: Run) -> Text {
+  rows = run.crashes.map(crash => row([
+    "{crash.at}",
+    node_name(crash.node),
+    "{crash.down_for}",
+    "{crash.inputs_lost}",
+    "{crash.inputs_replayed}",
+  ]))
+
+  section("Crashes", ["tick", "node", "ticks down", "inputs lost", "inputs replayed"], rows)
+}
+
+fn packets_section(run: Run) -> Text {
+  traffic = run.traffic
+  counts = "{traffic.sent} sent, {traffic.lost} lost and {traffic.duplicated} duplicated"
+  "Packets\n  {counts}, settled by tick {run.settled_at}\n"
+}
+
 fn verdict(differences: [Difference]) -> Text {
   if differences.is_empty() {
     return "Every search matched exactly the stories that a single server finds, once each.\n"
@@ -37,6 +73,14 @@ fn verdict(differences: [Difference]) -> Text {
 
   rows = differences.map(difference => row([difference.search, story_list(difference.expected)]))
   section("WRONG: these searches differ from a single server", ["search", "expected"], rows)
+}
+
+// People count servers from 1.
+fn node_name(address: Address) -> Text {
+  match address {
+    :desk => "desk"
+    :server(id) => "server {id + 1}"
+  }
 }
 
 fn with_count(feed: Feed, counted: CountedWord) -> Text {

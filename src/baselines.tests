@@ -1,0 +1,18 @@
+import ./filing { Policy }
+import ./model { World }
+import ./network { PacketFaults }
+import ./protocol { Cluster }
+import ./simulation { Faults }
+
+test "the count without moves is that of a run in which no word gets hot" (world: World) {
+  cluster = world.cluster()
+  never_hot = Cluster { ..cluster, policy: Policy { ..cluster.policy, hot: 1000 } }
+  calm = Faults {
+    seed: 1,
+    packets: PacketFaults { loss: 0, duplicates: 0, max_delay: 1 },
+    crashes: 0,
+  }
+
+  expect without_moves(world.feed(), world.expected())
+    == simulation.run(world.feed().items, never_hot, calm).outcome.comparisons.sum()
+}
