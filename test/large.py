@@ -1,0 +1,80 @@
+#!/usr/bin/env python3
+# Runs the built program, $PROGRAM, on a long feed with breaking news, and checks what it prints
+# against matches and counts that are worked out here. `large.py STORIES SEARCHES` changes the size.
+import bisect
+import collections
+import itertools
+import os
+import random
+import re
+import subprocess
+import sys
+
+STORIES, SEARCHES = map(int, sys.argv[1:]) if sys.argv[1:] else (20_000, 2_000)
+WINDOW = 200
+WORDS = [f"word{n}" if n % 2 else f"خبر{n}" for n in range(3_000)]
+WEIGHTS = list(itertools.accumulate(1 / (rank + 5) for rank in range(len(WORDS))))
+
+rng = random.Random(1)
+stories_with = collections.defaultdict(list)
+searches = {}
+
+
+def write_feed(feed):
+    for number in range(1, STORIES + 1):
+        while len(searches) * STORIES < number * SEARCHES:
+            *required, excluded = rng.sample(WORDS[:100], rng.randint(3, 4))
+            name = f"reader{len(searches)}"
+            searches[name] = (required, excluded, number - 1)
+            feed.write(f"search {name}: {' '.join(required)} -{excluded}\n")
+        if number % 500 == 1:
+            breaking = rng.choice(WORDS[50:100])
+        words = rng.choices(WORDS, cum_weights=WEIGHTS, k=10) + [breaking]
+        feed.write(f"story: {' '.join(words)}\n")
+        for word in set(words):
+            stories_with[word].append(number)
+
+
+def expected_matches(required, excluded, saved_after):
+    found = set(stories_with[required[0]]).intersection(*(stories_with[w] for w in required[1:]))
+    return sorted(n for n in found.difference(stories_with[excluded]) if n > saved_after)
+
+
+def with_count(word, as_of):
+    numbers = stories_with[word]
+    return word, bisect.bisect(numbers, as_of) - bisect.bisect(numbers, as_of - WINDOW)
+
+
+# Returns the rows of the report's matches, moves and comparisons.
+def run(options):
+    command = [os.environ["PROGRAM"], "feed", f"--window={WINDOW}", "--hot=20", *options.split()]
+    report = subprocess.run(command, check=True, stdout=subprocess.PIPE, encoding="utf-8").stdout
+    return [
+        [re.split("  +", line.strip()) for line in section.splitlines()[2:]]
+        for section in report.split("\n\n")[:3]
+    ]
+
+
+with open("feed", "w", encoding="utf-8") as feed:
+    write_feed(feed)
+
+matches, moves, comparisons = run("--servers 8 --crashes 40 --loss 30 --duplicates 20 --delay 20")
+assert [name for name, _, _ in matches] == list(searches)
+filed_under = {}
+for name, first_word, listed in matches:
+    assert listed == (" ".join(map(str, expected_matches(*searches[name]))) or "none"), name
+    assert first_word in searches[name][0], name
+    filed_under[name] = first_word
+
+assert len(moves) > SEARCHES // 4
+for after, name, source, target in moves:
+    old, new = with_count(filed_under[name], int(after)), with_count(target.split()[0], int(after))
+    assert (source, target) == ("%s (%d)" % old, "%s (%d)" % new), (name, after)
+    assert new[1] < old[1] and new[0] in searches[name][0], (name, after)
+    filed_under[name] = new[0]
+
+total, without_moves, single_server = (int(count) for _, count in comparisons[-3:])
+assert total < without_moves < single_server
+
+alone = run("--servers 1 --crashes 0 --loss 0")
+assert alone[:2] == [matches, moves] and alone[2][-3:] == comparisons[-3:]
