@@ -24,6 +24,13 @@ fn with_tool(scene: fn()) {
 test "lists the matches, the moves and the comparisons, whatever the faults" with scenarios {
   faults = each("", "--seed 2 --crashes 20", "--loss 100 --duplicates 100 --delay 50")
   expected = """
+    Stories that matched or caused a move
+      story  headline
+      5      Flood waters rise
+      6      Rain adds to the flood
+      9      عاصفه ثالثة
+      10     عاصفة تضرب غزة
+
     Matches
       search  first filed under  stories
       amal    Flood              6
@@ -99,7 +106,8 @@ test "an option that's out of range exits with 2" with scenarios {
 
 test "a feed can't send control characters to the terminal" with scenarios {
   with_tool(() => {
-    expect run_command("", input: "search a\u{1b}[2J: rain").stdout.contains("a\u{fffd}[2J")
+    stdout = run_command("", input: "search a\u{1b}[2J: rain\nstory: Rain \u{1b}[H").stdout
+    expect stdout.contains("a\u{fffd}[2J") and stdout.contains("Rain \u{fffd}[H")
   })
 }
 

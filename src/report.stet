@@ -11,6 +11,7 @@ import ./simulation { Run }
 
 pub fn render(feed: Feed, run: Run, differences: [Difference]) -> Text {
   sections = [
+    stories_section(feed, run.outcome),
     matches_section(feed, run.outcome),
     moves_section(feed, run.outcome),
     comparisons_section(feed, run.outcome),
@@ -20,6 +21,17 @@ pub fn render(feed: Feed, run: Run, differences: [Difference]) -> Text {
   ]
 
   sections.join("\n")
+}
+
+// A feed doesn't show its stories' numbers, so this explains those that the report uses.
+fn stories_section(feed: Feed, outcome: Outcome) -> Text {
+  var mentioned = Set.of(outcome.moves.map(move => move.after))
+  for _, found in outcome.searches { mentioned.extend(found.matches) }
+  rows = feed.stories
+    .filter(story => mentioned.has(story.number))
+    .map(story => row(["{story.number}", story.headline]))
+
+  section("Stories that matched or caused a move", ["story", "headline"], rows)
 }
 
 fn matches_section(feed: Feed, outcome: Outcome) -> Text {

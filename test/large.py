@@ -51,7 +51,7 @@ def run(options):
     report = subprocess.run(command, check=True, stdout=subprocess.PIPE, encoding="utf-8").stdout
     return [
         [re.split("  +", line.strip()) for line in section.splitlines()[2:]]
-        for section in report.split("\n\n")[:3]
+        for section in report.split("\n\n")[1:4]
     ]
 
 
