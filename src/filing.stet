@@ -59,7 +59,8 @@ pub fn Filing.catch_up(edit self, history: History, policy: Policy) -> Progress 
   proof lemmas.empty_stretch(@search, history.stories, start, start)
   while at < history.stories.size and not progress.needs_review {
     invariant identical(@search, old @search) and start <= @compared_through
-    invariant every i, seen in history.stories { (i < at) == (seen.number <= @compared_through) }
+
+    // The matches so far are those of the stories that have been dealt with.
     invariant progress.matches
       == matches_between(@search, history.stories, start, @compared_through)
 

@@ -6,9 +6,7 @@ pub fn find(search: Search, stories: [Frozen<Story>]) -> List<StoryNumber> {
   claim result == matches_between(search, stories, search.saved_after, Int.max_value())
 
   var found = List<StoryNumber>()
-  for at, story in stories {
-    invariant found == matches_between(search, stories[..at], search.saved_after, Int.max_value())
-
+  for story in stories {
     if story.number > search.saved_after and search.matches(story) { found.push(story.number) }
   }
 
