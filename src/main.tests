@@ -38,9 +38,9 @@ test "lists the matches, the moves and the comparisons, whatever the faults" wit
       lina    عاصفة              10
 
     Moves
-      after story  search  from (count)  to (count)
-      5            amal    Flood (3)     rain (2)
-      9            lina    عاصفة (3)     غزة (0)
+      after story  search  word (recent count)
+      5            amal    from Flood (3) to rain (2)
+      9            lina    from عاصفة (3) to غزة (0)
 
     Comparisons
       made by                         count

@@ -45,10 +45,12 @@ fn matches_section(feed: Feed, outcome: Outcome) -> Text {
 
 fn moves_section(feed: Feed, outcome: Outcome) -> Text {
   rows = outcome.moves.map(move => {
-    row(["{move.after}", move.search, with_count(feed, move.from), with_count(feed, move.to)])
+    // Two Arabic words side by side would be shown right to left, as if the move were reversed.
+    change = "from {with_count(feed, move.from)} to {with_count(feed, move.to)}"
+    row(["{move.after}", move.search, change])
   })
 
-  section("Moves", ["after story", "search", "from (count)", "to (count)"], rows)
+  section("Moves", ["after story", "search", "word (recent count)"], rows)
 }
 
 fn comparisons_section(feed: Feed, outcome: Outcome) -> Text {

@@ -67,9 +67,9 @@ for name, first_word, listed in matches:
     filed_under[name] = first_word
 
 assert len(moves) > SEARCHES // 4
-for after, name, source, target in moves:
-    old, new = with_count(filed_under[name], int(after)), with_count(target.split()[0], int(after))
-    assert (source, target) == ("%s (%d)" % old, "%s (%d)" % new), (name, after)
+for after, name, change in moves:
+    old, new = with_count(filed_under[name], int(after)), with_count(change.split()[4], int(after))
+    assert change == "from %s (%d) to %s (%d)" % (old + new), (name, after)
     assert new[1] < old[1] and new[0] in searches[name][0], (name, after)
     filed_under[name] = new[0]
 
