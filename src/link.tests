@@ -42,11 +42,13 @@ test "a backlog is sent a part at a time" {
 // Any batch or acknowledgment that was ever sent may arrive, any number of times.
 type Step = push | send | time_out | deliver(u8) | acknowledge(u8) | restart_receiver
 
-test "whatever the network does, every message is delivered once and in order" (steps: List<Step>) {
+// Takes the steps, and then one fault-free round for each batch that the backlog could fill.
+fn expect_all_delivered(steps: [Step]) {
   var outbox = Outbox.new<Int>(), inbox = Inbox.new<Int>(), pushed = 0, received = List<Int>()
   var batches = [outbox.next_batch()] + List<Batch<Int>>(), counts: List<Size> = [0]
   calm: List<Step> = [:time_out, :time_out, :send, :deliver(0), :acknowledge(0)]
-  for step in steps + calm {
+  rounds = steps.count(step => step == :push).ceil_div(max_in_flight)
+  for step in steps + List.filled(rounds, calm).flat_map(round => round) {
     match step {
       :push => {
         outbox.push(pushed)
@@ -67,3 +69,9 @@ test "whatever the network does, every message is delivered once and in order" (
   expect received == List.filled_by(pushed, number => number)
   expect outbox.is_empty()
 }
+
+test "whatever the network does, every message is delivered once and in order" (steps: List<Step>) {
+  expect_all_delivered(steps)
+}
+
+test "so is a backlog that takes two batches" { expect_all_delivered(List.filled(257, Step.push)) }
