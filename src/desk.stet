@@ -41,8 +41,24 @@ fn servers_for(words: Set<Word>, cluster: Cluster) -> Set<ServerId> {
   ids
 }
 
+// The stories that the desk has been told of for a search, in the order that they arrived.
+pub spec fn Desk.matches_of(self, search: Text) -> [StoryNumber] {
+  if @matches.get(search) is some(found) { found } else { [] }
+}
+
 // Adds what the desk sends in response to `out`.
 pub fn Desk.handle(edit self, message: ToDesk, edit out: List<Message>) {
+  // Each match and move that's reported is kept, even a repeat, and no other.
+  claim every name: Text {
+    if message is :matched(search, story) and search == name {
+      @matches_of(name) == (old self).matches_of(name) + [story]
+    } else {
+      @matches_of(name) == (old self).matches_of(name)
+    }
+  }
+
+  claim @moves == if message is :moved(move) { old @moves + [move] } else { old @moves }
+
   match message {
     :matched(search, story) => @matches.get_or_insert(search, []).push(story)
     :filed(search, word) => @first_words[search] = word

@@ -14,6 +14,14 @@ pub data Outcome {
 pub data SearchOutcome { first_word: Word, matches: List<StoryNumber> }
 
 pub fn Outcome.new(desk: Desk, take comparisons: List<Int>) -> Outcome {
+  // It only sorts the desk's reports. Dropping a repeat would hide it from the check.
+  claim every name: Text { result.searches.has(name) == desk.first_words.has(name) }
+  claim every name, found in result.searches {
+    is_permutation(found.matches, desk.matches_of(name)) and found.matches.is_sorted()
+  }
+
+  claim is_permutation(result.moves, desk.moves)
+
   var searches = Map<Text, SearchOutcome>()
   for name, first_word in desk.first_words {
     matches = if desk.matches.get(name) is some(found) { found.sorted() } else { [] }
