@@ -1,4 +1,3 @@
-import ./feed
 import ./outcome { SearchOutcome }
 
 fn differences_from(reported: List<StoryNumber>?) -> List<Difference> {
@@ -8,7 +7,7 @@ fn differences_from(reported: List<StoryNumber>?) -> List<Difference> {
     outcome.searches["amal"] = SearchOutcome { first_word: "rain", matches }
   }
 
-  differences(news.searches.values(), news.stories, outcome)
+  differences(news, outcome)
 }
 
 test "a single server's matches pass" { expect differences_from([1, 3]).is_empty() }

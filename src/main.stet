@@ -3,13 +3,13 @@ import cli
 import io
 import system
 import ./audit
-import ./feed
+import ./feed { Feed }
 import ./filing { HotCount, Policy }
 import ./history { Window }
 import ./network { Delay, PacketFaults, Percent }
 import ./protocol { Cluster, ServerCount }
 import ./report
-import ./simulation { Faults }
+import ./simulation { Faults, Run }
 
 // Matches saved searches with news on simulated servers, which refile a search when its word gets
 // common.
@@ -40,7 +40,35 @@ fn report_error(exit_code: u8, message: Str) -> u8 {
   io.report(exit_code, "refile: {system.unquoted_line(message)}")
 }
 
+// Checks a run against a single server, prints its report, and returns the exit code.
+fn conclude(news: Feed, run: Run) -> u8 {
+  claim result == 3 or result == if audit.is_all_right(news, run.outcome) { 0 } else { 1 }
+  claim (result == 3) == (io.with_stdout failed _)
+
+  differences = audit.differences(news, run.outcome)
+  io.with_stdout(add => add(report.render(news, run, differences))) catch e {
+    return report_error(3, "the output is incomplete: {e.text()}")
+  }
+
+  if differences.is_empty() { 0 } else { 1 }
+}
+
 fn main() -> u8 {
+  // Once a feed has been read, it's run, and the exit code is that of checking that run against it.
+  claim after feed.parse(_) returned news {
+    any simulation.run(items, _, _) returned run {
+      identical(items, news.items)
+        and (result == 3 or result == if audit.is_all_right(news, run.outcome) { 0 } else { 1 })
+    }
+  }
+
+  // The report is of that same run, and its verdict is that of the same check.
+  claim before report.render(shown_news, shown_run, differences) {
+    (last feed.parse(_) returned news and identical(news, shown_news))
+      and (last simulation.run(_, _, _) returned run and identical(run, shown_run))
+      and differences.is_empty() == audit.is_all_right(shown_news, shown_run.outcome)
+  }
+
   options = cli.read<Options>("refile") catch e { return cli.report(e) }
   input = io.reader_or_stdin(options.file?.path()).read_all() catch e {
     return report_error(2, "{e}")
@@ -50,11 +78,5 @@ fn main() -> u8 {
     return report_error(2, "line {e.line_number}: {e.problem.message}")
   }
 
-  run = simulation.run(news.items, options.cluster(), options.faults())
-  differences = audit.differences(news.searches.values(), news.stories, run.outcome)
-  io.with_stdout(add => add(report.render(news, run, differences))) catch e {
-    return report_error(3, "the output is incomplete: {e.text()}")
-  }
-
-  if differences.is_empty() { 0 } else { 1 }
+  conclude(news, simulation.run(news.items, options.cluster(), options.faults()))
 }

@@ -65,6 +65,29 @@ test "lists the matches, the moves and the comparisons, whatever the faults" wit
   })
 }
 
+// No feed makes the servers go wrong, so this stands in for a main whose servers missed a story.
+fn main_that_misses_a_story() -> u8 {
+  news = feed.parse(rain) catch _ { panic("the feed is valid") }
+  options = Options { file: none }
+  var run = simulation.run(news.items, options.cluster(), options.faults())
+  run.outcome.searches["lina"].matches.clear()
+  conclude(news, run)
+}
+
+test "a run that's wrong says so, and exits with 1" with scenarios {
+  scenarios.run(main_that_misses_a_story, autostart: false, () => {
+    result = run_command("")
+    expect result.exit_code == 1 and not result.stdout.contains("Every search matched")
+    expect result.stdout.ends_with("""
+
+      WRONG: these searches differ from a single server
+        search  expected
+        lina    10
+
+      """)
+  })
+}
+
 test "lists the faults that it injected" with scenarios {
   with_tool(() => {
     calm = run_command("rain.txt --crashes 0 --loss 0 --duplicates 0").stdout
