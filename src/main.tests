@@ -99,6 +99,18 @@ test "lists the faults that it injected" with scenarios {
   })
 }
 
+test "each option reaches the simulation" with scenarios {
+  news = feed.parse(rain)
+  cluster = Cluster { servers: 2, policy: Policy { window: 3, hot: 1 } }
+  packets = PacketFaults { loss: 40, duplicates: 70, max_delay: 9 }
+  run = simulation.run(news.items, cluster, Faults { seed: 8, packets, crashes: 6 })
+  with_tool(() => {
+    faults = "--loss 40 --duplicates 70 --delay 9 --seed 8 --crashes 6"
+    expect run_command("rain.txt --servers 2 --window 3 --hot 1 {faults}").stdout
+      == report.render(news, run, [])
+  })
+}
+
 test "a feed that's missing or wrong exits with 2" with scenarios {
   with_tool(() => {
     expect run_command("x")

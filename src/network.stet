@@ -21,6 +21,12 @@ pub fn Network.new(faults: PacketFaults, heals_at: Int, rng: random.Rng) -> Netw
 // Returns the delay of each copy that arrives of a packet that's sent `now`. Delays differ, so
 // packets also overtake each other.
 pub fn Network.carry(edit self, now: Int) -> List<Int> {
+  // The counts say what became of the packet.
+  claim @traffic.sent == old @traffic.sent + 1
+  claim @traffic.lost == old @traffic.lost + Int(result.size == 0)
+  claim @traffic.duplicated == old @traffic.duplicated + Int(result.size == 2)
+  claim result.size <= 2 and every delay in result { 1 <= delay <= @faults.max_delay }
+
   @traffic.sent += 1
   if now < @heals_at and @rng.below(100) < @faults.loss {
     @traffic.lost += 1

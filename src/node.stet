@@ -63,6 +63,7 @@ pub fn Node.start(address: Address, cluster: Cluster, take journal: Journal) -> 
 // Loses the node's memory, and the last `lost` inputs in its journal.
 pub fn Node.crash(take self, lost: Size) -> Journal {
   require lost <= @unsynced
+  claim identical(result.inputs, (old @journal.inputs)[..old @journal.inputs.size - lost])
 
   @journal.inputs.truncate(@journal.inputs.size - lost)
   @journal

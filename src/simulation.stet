@@ -35,6 +35,14 @@ type Simulation {
 
 // The desk publishes one item in each tick.
 pub fn run(items: [Item], cluster: Cluster, faults: Faults) -> Run {
+  var simulation = Simulation(items, cluster, faults)
+
+  // A node with an unacknowledged message has a timer running, so no events means no more work.
+  while simulation.events.pop(is_earlier) is some(event) { simulation.handle(event) }
+  simulation.finish()
+}
+
+fn Simulation.new(items: [Item], cluster: Cluster, faults: Faults) -> Simulation {
   round_trip = 2 * (faults.packets.max_delay + sync_ticks)
   network = Network(faults.packets, items.size + 100 * round_trip, random.stream(faults.seed, 0))
   rng = random.stream(faults.seed, 1)
@@ -42,15 +50,11 @@ pub fn run(items: [Item], cluster: Cluster, faults: Faults) -> Run {
   simulation.start(:desk, Journal())
   for id in 0..cluster.servers { simulation.start(:server(id), Journal()) }
   simulation.plan_crashes(faults.crashes)
+  simulation
+}
 
-  // A node with an unacknowledged message has a timer running, so no events means no more work.
-  while simulation.events.pop(is_earlier) is some(event) { simulation.handle(event) }
-  Run {
-    outcome: simulation.outcome(),
-    crashes: simulation.crashes,
-    traffic: simulation.network.traffic,
-    settled_at: simulation.now,
-  }
+fn Simulation.finish(take self) -> Run {
+  Run { outcome: @outcome(), crashes: @crashes, traffic: @network.traffic, settled_at: @now }
 }
 
 // Crashes go on for a while after the feed ends, to catch the last moves too.
