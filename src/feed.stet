@@ -4,7 +4,7 @@
 //     search amal: port strike -football
 //     story: Port workers vote to strike
 import unicode
-import ./news { Item, Search, Story, StoryNumber }
+import ./news { Item, Search, Story, StoryNumber, is_numbered }
 import ./words { Word }
 
 pub type Feed {
@@ -14,6 +14,34 @@ pub type Feed {
   // How the first search that required each word spelled it, since a standard spelling can look
   // wrong to a reader.
   pub readonly spellings: Map<Word, Text> = Map(),
+}
+  // The servers are sent `items`, and checked against `stories` and `searches`, so those agree.
+  claim is_numbered(@stories) and story_count(@items) == @stories.size
+  claim every name, search in @searches { search.name == name }
+  claim every name: Text { search_count(@items, name) == Int(@searches.has(name)) }
+  claim every i, item in @items {
+    is_listed(item, story_count(@items[..i]), @stories, @searches)
+  }
+
+pub spec fn story_count(items: [Item]) -> Int { items.count(item => item is :story(_)) }
+
+pub spec fn search_count(items: [Item], name: Text) -> Int {
+  items.count(item => item is :search(search) and search.name == name)
+}
+
+// The item is the story after story `latest`, or a search that was saved then.
+pub spec fn is_listed(
+  item: Item,
+  latest: Int,
+  stories: [Frozen<Story>],
+  searches: Map<Text, Frozen<Search>>,
+) -> Bool {
+  match item {
+    :story(story) => 0 <= latest < stories.size and identical(story, stories[latest])
+    :search(search) => search.saved_after == latest
+      and searches.get(search.name) is some(listed)
+      and identical(search, listed)
+  }
 }
 
 pub table Problem | message: Str {

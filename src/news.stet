@@ -11,7 +11,14 @@ pub data Search {
   required: List<Word>,
   excluded: List<Word>,
   saved_after: StoryNumber,  // A search only follows the stories that come after this one.
-} where required.size > 0
+} where required.size > 0 and has_no_repeats(required)
+
+// A review waits for one count of each word, so a repeat would bring an answer too many.
+fn has_no_repeats(words: [Word]) -> Bool {
+  every later in 0..words.size {
+    every earlier in 0..later { words[earlier] != words[later] }
+  }
+}
 
 // Several nodes hold the same story or search, and none of them changes it.
 pub type Item = story(Frozen<Story>) | search(Frozen<Search>)
@@ -43,6 +50,11 @@ pub spec fn matches_between(
   } else {
     earlier
   }
+}
+
+// The stories are numbered 1, 2, 3 and so on.
+pub spec fn is_numbered(stories: [Frozen<Story>]) -> Bool {
+  every i, story in stories { story.number == i + 1 }
 }
 
 pub spec fn is_in_order(stories: [Frozen<Story>]) -> Bool {
