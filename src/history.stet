@@ -12,7 +12,7 @@ pub fn History.new() -> History { History {} }
 
 pub fn History.add(edit self, story: Frozen<Story>) {
   require @stories.size == 0 or @stories[@stories.size - 1].number < story.number
-  claim @stories == old @stories + [story]
+  claim identical(@stories, old @stories + [story])
 
   @stories.push(story)
 }

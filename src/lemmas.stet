@@ -1,5 +1,9 @@
-// Facts about `matches_between`, which proofs use to join one stretch of stories to the next.
-import ./news { Search, Story, is_in_order, is_match, matches_between, stories_with }
+// Facts about `matches_between` and `stories_with`, which proofs use to join one stretch of stories
+// to the next.
+import ./news {
+  Search, Story, is_in_order, is_match, is_numbered, matches_between, stories_with, true_count,
+}
+import ./protocol { Cluster }
 import ./words { Word }
 
 pub proof fn empty_stretch(search: Search, stories: [Frozen<Story>], after: Int, through: Int) {
@@ -59,5 +63,93 @@ pub proof fn one_word_is_enough(
 
   if news.size > 0 {
     one_word_is_enough(search, word, news[..news.size - 1], heard_through, after, through)
+  }
+}
+
+proof fn quiet_stretch(word: Word, news: [Frozen<Story>], after: Int, through: Int) {
+  claim if after <= through and every story in news {
+    not (after < story.number <= through and story.words.has(word))
+  } {
+    identical(stories_with(word, news, through), stories_with(word, news, after))
+  }
+
+  if news.size > 0 { quiet_stretch(word, news[..news.size - 1], after, through) }
+}
+
+proof fn one_more_story(word: Word, news: [Frozen<Story>], number: Int) {
+  claim if is_numbered(news) and 1 <= number <= news.size and news[number - 1].words.has(word) {
+    identical(
+      stories_with(word, news, number),
+      stories_with(word, news, number - 1) + [news[number - 1]],
+    )
+  }
+
+  if news.size > 0 {
+    one_more_story(word, news[..news.size - 1], number)
+    quiet_stretch(word, news[..news.size - 1], number - 1, number)
+  }
+}
+
+pub proof fn quiet_server(
+  cluster: Cluster,
+  id: Int,
+  news: [Frozen<Story>],
+  after: Int,
+  through: Int,
+) {
+  require cluster.is_quiet(id, news, after, through)
+  claim every word: Word {
+    if cluster.home_of(word) == id {
+      identical(stories_with(word, news, through), stories_with(word, news, after))
+    }
+  } by {
+    quiet_stretch(word, news, after, through)
+  }
+}
+
+pub proof fn next_story(
+  cluster: Cluster,
+  id: Int,
+  news: [Frozen<Story>],
+  after: Int,
+  story: Frozen<Story>,
+) {
+  require is_numbered(news),
+    0 <= after < story.number <= news.size,
+    identical(story, news[story.number - 1])
+  require cluster.is_quiet(id, news, after, story.number - 1)
+  claim every word: Word {
+    if cluster.home_of(word) == id {
+      identical(
+        stories_with(word, news, story.number),
+        if story.words.has(word) {
+          stories_with(word, news, after) + [story]
+        } else {
+          stories_with(word, news, after)
+        },
+      )
+    }
+  } by {
+    quiet_stretch(word, news, after, story.number - 1)
+    quiet_stretch(word, news, after, story.number)
+    one_more_story(word, news, story.number)
+  }
+}
+
+// This is why a server can count a word's stories from its own share of the news.
+pub proof fn own_stories_are_enough(
+  word: Word,
+  news: [Frozen<Story>],
+  heard_through: Int,
+  as_of: Int,
+  window: Int,
+) {
+  require as_of <= heard_through
+  claim stories_with(word, news, heard_through)
+      .count(story => as_of - window < story.number <= as_of)
+    == true_count(word, news, as_of, window)
+
+  if news.size > 0 {
+    own_stories_are_enough(word, news[..news.size - 1], heard_through, as_of, window)
   }
 }

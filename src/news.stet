@@ -6,6 +6,9 @@ pub type StoryNumber = Size
 
 pub data Story { number: StoryNumber, headline: Text, words: Set<Word> }
 
+// All of a feed's stories. No node has these, but claims compare what a node has with them.
+pub type News = List<Frozen<Story>>
+
 pub data Search {
   name: Text,
   required: List<Word>,
@@ -65,7 +68,14 @@ pub spec fn is_in_order(stories: [Frozen<Story>]) -> Bool {
 
 // What the server for `word` has been sent of `news`, once it has heard up to story `through`.
 pub spec fn stories_with(word: Word, news: [Frozen<Story>], through: Int) -> [Frozen<Story>] {
+  claim if is_numbered(news) and through <= 0 { result.size == 0 }
+
   last = news.last() else return []
   earlier = stories_with(word, news[..news.size - 1], through)
   if last.number <= through and last.words.has(word) { earlier + [last] } else { earlier }
+}
+
+// How many of the `window` stories that end with story `as_of` have the word, in all of the news.
+pub spec fn true_count(word: Word, news: [Frozen<Story>], as_of: Int, window: Int) -> Int {
+  news.count(story => as_of - window < story.number <= as_of and story.words.has(word))
 }

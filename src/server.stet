@@ -8,16 +8,21 @@
 //    on that word's stories from N + 1.
 //
 // So a search is always in one place: on a shelf, under review, or in a handover.
+part server_specs
+
 import ./filing { Filing }
 import ./history { History }
-import ./news { Story, StoryNumber }
-import ./protocol { Answer, Cluster, CountedWord, Message, Move, Question, ServerId, ToServer }
+import ./lemmas
+import ./news { News, Story, StoryNumber, is_numbered, stories_with }
+import ./protocol {
+  Answer, Cluster, CountedWord, Message, Move, Question, ServerId, ToServer, heard_after,
+}
 import ./words { Word }
 
 pub type Server {
-  id: ServerId,
-  cluster: Cluster,
-  heard_through: StoryNumber = 0,  // No story up to this one is still on its way here.
+  pub readonly id: ServerId,
+  pub readonly cluster: Cluster,
+  pub readonly heard_through: StoryNumber = 0,  // No story up to this one is still on its way here.
   shelves: Map<Word, Shelf> = Map(),
   reviews: Map<Text, Review> = Map(),    // by the search's name
   early_questions: List<Question> = [],  // These are about stories after `heard_through`.
@@ -33,18 +38,37 @@ type Shelf { history: History = History(), filings: List<Filing> = [] }
 type Review { filing: Filing, reason: Reason, counts: Map<Word, Size> = Map() }
 type Reason = new_search | hot_word
 
-pub fn Server.new(id: ServerId, cluster: Cluster) -> Server { Server { id, cluster } }
+pub fn Server.new(id: ServerId, cluster: Cluster) -> Server {
+  claim every news: News {
+    if is_numbered(news) and id < cluster.servers {
+      result.has_heard(news) and result.is_sound([], news)
+    }
+  }
+
+  Server { id, cluster }
+}
+
+fn Server.is_home_of(self, word: Str) -> Bool { @cluster.home_of(word) == @id }
 
 // Adds what the server sends in response to `out`.
 pub fn Server.handle(edit self, message: ToServer, edit out: List<Message>) {
+  claim @heard_through == heard_after(message, old @heard_through)
+  claim every news: News {
+    if (old self).has_heard(news)
+        and (old self).is_sound(old out, news)
+        and (old self).can_receive(message, news) {
+      @has_heard(news) and @is_sound(out, news)
+    }
+  }
+
   match message {
     :story(story) => @add_story(story, edit out)
     :new_search(search) => {
-      @heard_through = search.saved_after
+      @skip_to(search.saved_after)
       @start_review(Filing(search), :new_search, edit out)
     }
     :latest_is(number) => {
-      @heard_through = number
+      @skip_to(number)
       @is_asking_desk = false
     }
     :question(question) => @early_questions.push(question)
@@ -55,19 +79,77 @@ pub fn Server.handle(edit self, message: ToServer, edit out: List<Message>) {
   @answer_questions(edit out)
 }
 
+// The desk has said that no more stories are coming here, up to story `number`.
+fn Server.skip_to(edit self, number: StoryNumber) {
+  claim @heard_through == number
+  claim every news: News {
+    if (old self).has_heard(news) and @cluster.is_quiet(@id, news, old @heard_through, number) {
+      @has_heard(news)
+    }
+  } by {
+    lemmas.quiet_server(@cluster, @id, news, old @heard_through, number)
+  }
+
+  @heard_through = number
+}
+
 fn Server.add_story(edit self, story: Frozen<Story>, edit out: List<Message>) {
+  claim @heard_through == story.number
+  claim every news: News {
+    if (old self).is_sound(old out, news) { @is_sound(out, news) }
+  }
+
+  claim every news: News {
+    if (old self).has_heard(news)
+        and @cluster.is_in_turn(@id, old @heard_through, :story(story), news) {
+      @has_heard(news)
+    }
+  } by {
+    lemmas.next_story(@cluster, @id, news, old @heard_through, story)
+  }
+
   @heard_through = story.number
   for word in story.words {
-    if @cluster.home_of(word) != @id { continue }
-    edit shelf = @shelves.get_or_insert(word, Shelf {})
-    shelf.history.add(story)
-    filings = replace(edit shelf.filings, [])
-    for filing in take filings { @shelve(filing, edit out) }
+    invariant every other: Word {
+      @has_gained(
+        old self,
+        other,
+        story,
+        @is_home_of(other) and story.words.has(other) and not _rest.has(other),
+      )
+    }
+
+    if @is_home_of(word) { @add_to_shelf(word, story, edit out) }
+  }
+}
+
+// Keeps a story under one of its words, and compares it with the searches that are filed there.
+fn Server.add_to_shelf(edit self, word: Word, story: Frozen<Story>, edit out: List<Message>) {
+  claim every news: News {
+    if (old self).is_sound(old out, news) and @is_home_of(word) { @is_sound(out, news) }
+  }
+
+  claim every other: Word { @has_gained(old self, other, story, other == word) }
+
+  edit shelf = @shelves.get_or_insert(word, Shelf {})
+  shelf.history.add(story)
+  filings = replace(edit shelf.filings, [])
+  for filing in take filings {
+    invariant every other: Word { @has_gained(old self, other, story, other == word) }
+
+    @shelve(filing, edit out)
   }
 }
 
 // Brings a search up to date, and leaves it under its word unless that calls for a review.
 fn Server.shelve(edit self, take filing: Filing, edit out: List<Message>) {
+  claim every word: Word { identical(@stories_of(word), (old self).stories_of(word)) }
+  claim every news: News {
+    if (old self).is_sound(old out, news) and @is_home_of((old filing).word) {
+      @is_sound(out, news)
+    }
+  }
+
   edit shelf = @shelves.get_or_insert(filing.word, Shelf {})
   progress = filing.catch_up(shelf.history, @cluster.policy)
   @comparisons += progress.comparisons
@@ -80,6 +162,10 @@ fn Server.shelve(edit self, take filing: Filing, edit out: List<Message>) {
 }
 
 fn Server.start_review(edit self, take filing: Filing, reason: Reason, edit out: List<Message>) {
+  claim every news: News {
+    if (old self).is_sound(old out, news) { @is_sound(out, news) }
+  }
+
   search = copy filing.search.name
   for word in filing.search.required {
     question = Question { asker: @id, search, word, as_of: filing.compared_through }
@@ -90,10 +176,14 @@ fn Server.start_review(edit self, take filing: Filing, reason: Reason, edit out:
 }
 
 fn Server.answer_questions(edit self, edit out: List<Message>) {
+  claim every news: News {
+    if (old self).has_heard(news) and (old self).is_sound(old out, news) { @is_sound(out, news) }
+  }
+
   for question in @early_questions {
     if question.as_of > @heard_through { continue }
     count = @recent_count(question.word, question.as_of)
-    answer = Answer { search: question.search, word: question.word, count }
+    answer = Answer { search: question.search, word: question.word, as_of: question.as_of, count }
     out.push(:to_server(question.asker, :answer(answer)))
   }
 
@@ -106,15 +196,31 @@ fn Server.answer_questions(edit self, edit out: List<Message>) {
   }
 }
 
-fn Server.recent_count(self, word: Str, as_of: StoryNumber) -> Size {
+fn Server.recent_count(self, word: Word, as_of: StoryNumber) -> Size {
   proved require as_of <= @heard_through  // A count is never given while it could still grow.
+  claim every news: News {
+    if @has_heard(news) and @is_home_of(word) { @cluster.is_true_count(result, word, as_of, news) }
+  } by {
+    lemmas.own_stories_are_enough(word, news, @heard_through, as_of, @cluster.policy.window)
+  }
 
   shelf = @shelves.get(word) else return 0
   shelf.history.recent_count(as_of, @cluster.policy.window)
 }
 
 fn Server.add_answer(edit self, answer: Answer, edit out: List<Message>) {
+  claim every news: News {
+    if (old self).is_sound(old out, news)
+        and @cluster.is_sound_request(@id, :answer(answer), news) {
+      @is_sound(out, news)
+    }
+  }
+
   var review = @reviews.swap_remove(answer.search) else panic("an answer is for an open review")
+  if answer.as_of != review.filing.compared_through {
+    panic("an answer is about the review's story")
+  }
+
   review.counts[answer.word] = answer.count
   if review.filing.search.required.all(word => review.counts.has(word)) {
     out.append(review.finish(@cluster))

@@ -22,20 +22,22 @@ fn question_about(word: Str, as_of: StoryNumber) -> Question {
   Question { asker: 0, search: "amal", word, as_of }
 }
 
-fn answer_of(word: Str, count: Size) -> ToServer { :answer(Answer { search: "amal", word, count }) }
+fn answer_of(word: Str, as_of: StoryNumber, count: Size) -> ToServer {
+  :answer(Answer { search: "amal", word, as_of, count })
+}
 
 test "a server that's ahead gives the count at the story that was asked about" {
   var server = Server(0, alone)
   for story in feed.parse(strike_news).stories { _ = server.replies(:story(story)) }
   expect server.replies(:question(question_about("port", 2)))
-    == [:to_server(0, answer_of("port", 2))]
+    == [:to_server(0, answer_of("port", as_of: 2, count: 2))]
 }
 
 test "a server that's behind asks the desk once, and answers when it has caught up" {
   var server = Server(0, alone)
   expect server.replies(:question(question_about("port", 3))) == [:to_desk(:what_is_latest(0))]
   expect server.replies(:story(feed.parse(strike_news).stories[0])).is_empty()
-  expect server.replies(:latest_is(3)) == [:to_server(0, answer_of("port", 1))]
+  expect server.replies(:latest_is(3)) == [:to_server(0, answer_of("port", as_of: 3, count: 1))]
 }
 
 test "a server asks the desk again if its reply is older than the question" {
@@ -43,7 +45,7 @@ test "a server asks the desk again if its reply is older than the question" {
   _ = server.replies(:question(question_about("port", 3)))
   _ = server.replies(:question(question_about("strike", 5)))
   expect server.replies(:latest_is(4))
-    == [:to_server(0, answer_of("port", 0)), :to_desk(:what_is_latest(0))]
+    == [:to_server(0, answer_of("port", as_of: 3, count: 0)), :to_desk(:what_is_latest(0))]
 }
 
 test "stories that arrive during a move are compared once, under the new word" {
@@ -58,8 +60,10 @@ test "stories that arrive during a move are compared once, under the new word" {
   ]
 
   for story in news.stories[2..] { expect server.replies(:story(story)).is_empty() }
-  expect server.replies(answer_of("strike", 1)).is_empty()
-  [:to_desk(:moved(move)), :to_server(0, handover)] = server.replies(answer_of("port", 2)) else {
+  expect server.replies(answer_of("strike", as_of: 2, count: 1)).is_empty()
+  [:to_desk(:moved(move)), :to_server(0, handover)] = server.replies(
+    answer_of("port", as_of: 2, count: 2)
+  ) else {
     panic("expected a move and a handover")
   }
 
