@@ -29,7 +29,7 @@ pub fn catching_up_misses_nothing(
   progress = after.catch_up(history, policy)
   spec search = before.search
   spec (start, cut, end) = (search.saved_after, before.compared_through, after.compared_through)
-  proof heard_no_further(before.word, news, heard_through)
+  proof lemmas.heard_no_further(before.word, news, heard_through)
   proof lemmas.one_word_is_enough(search, before.word, news, heard_through, cut, end)
   proof lemmas.stretches_join(search, news, start, cut, end)
   prove progress.needs_review or matches_between(search, news, end, heard_through) == [] by {
@@ -46,10 +46,6 @@ pub fn catching_up_misses_nothing(
       and (progress.needs_review
         or found_so_far(after, news) == matches_between(search, news, start, heard_through)),
   )
-}
-
-proof fn heard_no_further(word: Text, news: [Frozen<Story>], through: Int) {
-  claim every story in stories_with(word, news, through) { story.number <= through }
 }
 
 // Those matches have every story that the reader asked for, no other, and none twice.

@@ -1,7 +1,8 @@
 // Facts about `matches_between` and `stories_with`, which proofs use to join one stretch of stories
 // to the next.
 import ./news {
-  Search, Story, is_in_order, is_match, is_numbered, matches_between, stories_with, true_count,
+  News, Search, Story, is_in_order, is_match, is_numbered, matches_between, stories_with,
+  true_count,
 }
 import ./protocol { Cluster }
 import ./words { Word }
@@ -66,6 +67,10 @@ pub proof fn one_word_is_enough(
   }
 }
 
+pub proof fn heard_no_further(word: Text, news: [Frozen<Story>], through: Int) {
+  claim every story in stories_with(word, news, through) { story.number <= through }
+}
+
 proof fn quiet_stretch(word: Word, news: [Frozen<Story>], after: Int, through: Int) {
   claim if after <= through and every story in news {
     not (after < story.number <= through and story.words.has(word))
@@ -107,31 +112,18 @@ pub proof fn quiet_server(
   }
 }
 
-pub proof fn next_story(
-  cluster: Cluster,
-  id: Int,
-  news: [Frozen<Story>],
-  after: Int,
-  story: Frozen<Story>,
-) {
-  require is_numbered(news),
-    0 <= after < story.number <= news.size,
-    identical(story, news[story.number - 1])
-  require cluster.is_quiet(id, news, after, story.number - 1)
-  claim every word: Word {
-    if cluster.home_of(word) == id {
+pub proof fn next_story(cluster: Cluster, id: Int, heard: Int, story: Frozen<Story>) {
+  claim every news: News, word: Word {
+    if cluster.is_in_turn(id, heard, :story(story), news) and cluster.home_of(word) == id {
+      earlier = stories_with(word, news, heard)
       identical(
         stories_with(word, news, story.number),
-        if story.words.has(word) {
-          stories_with(word, news, after) + [story]
-        } else {
-          stories_with(word, news, after)
-        },
+        if story.words.has(word) { earlier + [story] } else { earlier },
       )
     }
   } by {
-    quiet_stretch(word, news, after, story.number - 1)
-    quiet_stretch(word, news, after, story.number)
+    quiet_stretch(word, news, heard, story.number - 1)
+    quiet_stretch(word, news, heard, story.number)
     one_more_story(word, news, story.number)
   }
 }

@@ -10,6 +10,7 @@
 // So a search is always in one place: on a shelf, under review, or in a handover.
 part server_specs
 
+import ./duties { Duty }
 import ./filing { Filing }
 import ./history { History }
 import ./lemmas
@@ -34,6 +35,8 @@ pub type Server {
     every filing in shelf.filings { filing.word == word }
   }
 
+  claim every name, review in @reviews { review.filing.search.name == name }
+
 type Shelf { history: History = History(), filings: List<Filing> = [] }
 type Review { filing: Filing, reason: Reason, counts: Map<Word, Size> = Map() }
 type Reason = new_search | hot_word
@@ -53,6 +56,18 @@ fn Server.is_home_of(self, word: Str) -> Bool { @cluster.home_of(word) == @id }
 // Adds what the server sends in response to `out`.
 pub fn Server.handle(edit self, message: ToServer, edit out: List<Message>) {
   claim @heard_through == heard_after(message, old @heard_through)
+
+  // It takes on the message's duties, and keeps each or passes it on, once.
+  claim every news: News, duty: Duty {
+    if is_numbered(news)
+        and (old self).has_heard(news)
+        and (old self).can_receive(message, news)
+        and (old self).expects(message, old out, news) {
+      @duties(out, duty, news)
+        == (old self).duties(old out, duty, news) + duties.of_request(@id, message, duty, news)
+    }
+  }
+
   claim every news: News {
     if (old self).has_heard(news)
         and (old self).is_sound(old out, news)
@@ -65,6 +80,7 @@ pub fn Server.handle(edit self, message: ToServer, edit out: List<Message>) {
     :story(story) => @add_story(story, edit out)
     :new_search(search) => {
       @skip_to(search.saved_after)
+      proof review_holds_search(old self, out, search.name)
       @start_review(Filing(search), :new_search, edit out)
     }
     :latest_is(number) => {
@@ -73,7 +89,10 @@ pub fn Server.handle(edit self, message: ToServer, edit out: List<Message>) {
     }
     :question(question) => @early_questions.push(question)
     :answer(answer) => @add_answer(answer, edit out)
-    :handover(filing) => @shelve(filing, edit out)
+    :handover(filing) => {
+      proof review_holds_search(self, out, filing.search.name)
+      @shelve(filing, edit out)
+    }
   }
 
   @answer_questions(edit out)
@@ -95,6 +114,14 @@ fn Server.skip_to(edit self, number: StoryNumber) {
 
 fn Server.add_story(edit self, story: Frozen<Story>, edit out: List<Message>) {
   claim @heard_through == story.number
+  claim every news: News, duty: Duty {
+    if (old self).has_heard(news)
+        and @cluster.is_in_turn(@id, old @heard_through, :story(story), news)
+        and (old self).holds_none_twice(old out, news) {
+      @duties(out, duty, news) == (old self).duties(old out, duty, news)
+    }
+  }
+
   claim every news: News {
     if (old self).is_sound(old out, news) { @is_sound(out, news) }
   }
@@ -104,12 +131,19 @@ fn Server.add_story(edit self, story: Frozen<Story>, edit out: List<Message>) {
         and @cluster.is_in_turn(@id, old @heard_through, :story(story), news) {
       @has_heard(news)
     }
-  } by {
-    lemmas.next_story(@cluster, @id, news, old @heard_through, story)
   }
 
+  proof lemmas.next_story(@cluster, @id, @heard_through, story)
   @heard_through = story.number
   for word in story.words {
+    invariant every news: News, duty: Duty {
+      if (old self).has_heard(news)
+          and @cluster.is_in_turn(@id, old @heard_through, :story(story), news)
+          and (old self).holds_none_twice(old out, news) {
+        @duties(out, duty, news) == (old self).duties(old out, duty, news)
+      }
+    }
+
     invariant every other: Word {
       @has_gained(
         old self,
@@ -125,6 +159,14 @@ fn Server.add_story(edit self, story: Frozen<Story>, edit out: List<Message>) {
 
 // Keeps a story under one of its words, and compares it with the searches that are filed there.
 fn Server.add_to_shelf(edit self, word: Word, story: Frozen<Story>, edit out: List<Message>) {
+  claim every news: News, duty: Duty {
+    if is_numbered(news)
+        and identical(@stories_of(word), stories_with(word, news, @heard_through))
+        and (old self).holds_none_twice(old out, news) {
+      @duties(out, duty, news) == (old self).duties(old out, duty, news)
+    }
+  }
+
   claim every news: News {
     if (old self).is_sound(old out, news) and @is_home_of(word) { @is_sound(out, news) }
   }
@@ -134,8 +176,31 @@ fn Server.add_to_shelf(edit self, word: Word, story: Frozen<Story>, edit out: Li
   edit shelf = @shelves.get_or_insert(word, Shelf {})
   shelf.history.add(story)
   filings = replace(edit shelf.filings, [])
-  for filing in take filings {
+  spec waiting = filings
+  for at, filing in take filings {
+    invariant every news: News, duty: Duty {
+      if is_numbered(news)
+          and identical(@stories_of(word), stories_with(word, news, @heard_through))
+          and (old self).holds_none_twice(old out, news) {
+        @duties(out, duty, news) + filings_duties(waiting[at..], duty, news)
+          == (old self).duties(old out, duty, news)
+      }
+    }
+
     invariant every other: Word { @has_gained(old self, other, story, other == word) }
+
+    proof review_holds_search(self, out, filing.search.name)
+    prove every news: News {
+      filings_duties(waiting[at..], :hold(filing.search.name), news) >= 1
+    }
+
+    prove every news: News {
+      if is_numbered(news)
+          and identical(@stories_of(word), stories_with(word, news, @heard_through))
+          and (old self).holds_none_twice(old out, news) {
+        @duties(out, :hold(filing.search.name), news) <= 0
+      }
+    }
 
     @shelve(filing, edit out)
   }
@@ -143,6 +208,18 @@ fn Server.add_to_shelf(edit self, word: Word, story: Frozen<Story>, edit out: Li
 
 // Brings a search up to date, and leaves it under its word unless that calls for a review.
 fn Server.shelve(edit self, take filing: Filing, edit out: List<Message>) {
+  claim every news: News, duty: Duty {
+    if is_numbered(news)
+        and identical(
+          (old self).stories_of((old filing).word),
+          stories_with((old filing).word, news, @heard_through),
+        )
+        and not (old @reviews).has((old filing).search.name) {
+      @duties(out, duty, news)
+        == (old self).duties(old out, duty, news) + duties.of_filing(old filing, duty, news)
+    }
+  }
+
   claim every word: Word { identical(@stories_of(word), (old self).stories_of(word)) }
   claim every news: News {
     if (old self).is_sound(old out, news) and @is_home_of((old filing).word) {
@@ -153,7 +230,18 @@ fn Server.shelve(edit self, take filing: Filing, edit out: List<Message>) {
   edit shelf = @shelves.get_or_insert(filing.word, Shelf {})
   progress = filing.catch_up(shelf.history, @cluster.policy)
   @comparisons += progress.comparisons
-  for story in progress.matches { out.push(:to_desk(:matched(filing.search.name, story))) }
+  prove every news: News, duty: Duty {
+    if is_numbered(news)
+        and identical(shelf.history.stories, stories_with(filing.word, news, @heard_through)) {
+      duties.of_filing(old filing, duty, news)
+        == duties.of_filing(filing, duty, news)
+          + duties.of_matches(filing.search.name, progress.matches, duty)
+    }
+  } by {
+    duties.catching_up(old filing, filing, @heard_through, duty, news)
+  }
+
+  report_matches(filing.search.name, progress.matches, edit out)
   if progress.needs_review {
     @start_review(filing, :hot_word, edit out)
   } else {
@@ -161,7 +249,29 @@ fn Server.shelve(edit self, take filing: Filing, edit out: List<Message>) {
   }
 }
 
+fn report_matches(search: Text, matches: [StoryNumber], edit out: List<Message>) {
+  claim every news: News, cluster: Cluster {
+    if cluster.are_sound(old out, news) { cluster.are_sound(out, news) }
+  }
+
+  claim every news: News, duty: Duty {
+    duties.of_messages(out, duty, news)
+      == duties.of_messages(old out, duty, news) + duties.of_matches(search, matches, duty)
+  }
+
+  for story in matches { out.push(:to_desk(:matched(search, story))) }
+}
+
 fn Server.start_review(edit self, take filing: Filing, reason: Reason, edit out: List<Message>) {
+  claim every news: News, duty: Duty {
+    if not (old @reviews).has((old filing).search.name) {
+      @duties(out, duty, news)
+        == (old self).duties(old out, duty, news)
+          + duties.of_filing(old filing, duty, news)
+          + Int(reason == :new_search and duty == :announce((old filing).search.name))
+    }
+  }
+
   claim every news: News {
     if (old self).is_sound(old out, news) { @is_sound(out, news) }
   }
@@ -176,11 +286,22 @@ fn Server.start_review(edit self, take filing: Filing, reason: Reason, edit out:
 }
 
 fn Server.answer_questions(edit self, edit out: List<Message>) {
+  claim every news: News, duty: Duty {
+    @duties(out, duty, news) == (old self).duties(old out, duty, news)
+  }
+
   claim every news: News {
     if (old self).has_heard(news) and (old self).is_sound(old out, news) { @is_sound(out, news) }
   }
 
-  for question in @early_questions {
+  for at, question in @early_questions {
+    invariant every news: News, duty: Duty {
+      duties.of_messages(out, duty, news)
+        == duties.of_messages(old out, duty, news) + @early_questions[..at].count(
+          asked => asked.as_of <= @heard_through and duty == :answer(asked)
+        )
+    }
+
     if question.as_of > @heard_through { continue }
     count = @recent_count(question.word, question.as_of)
     answer = Answer { search: question.search, word: question.word, as_of: question.as_of, count }
@@ -209,6 +330,14 @@ fn Server.recent_count(self, word: Word, as_of: StoryNumber) -> Size {
 }
 
 fn Server.add_answer(edit self, answer: Answer, edit out: List<Message>) {
+  claim every news: News, duty: Duty {
+    if (old self).awaits(answer) {
+      @duties(out, duty, news)
+        == (old self).duties(old out, duty, news)
+          + duties.of_request(@id, :answer(answer), duty, news)
+    }
+  }
+
   claim every news: News {
     if (old self).is_sound(old out, news)
         and @cluster.is_sound_request(@id, :answer(answer), news) {

@@ -48,3 +48,61 @@ pub spec fn Server.can_receive(self, message: ToServer, news: [Frozen<Story>]) -
   @cluster.is_in_turn(@id, @heard_through, message, news)
     or @cluster.is_sound_request(@id, message, news)
 }
+
+// How many times the server has the duty, or has passed it on in `sent`.
+pub spec fn Server.duties(self, sent: [Message], duty: Duty, news: [Frozen<Story>]) -> Int {
+  @shelves.values().sum(shelf => filings_duties(shelf.filings, duty, news))
+    + @reviews.values().sum(review => review.duties(@id, duty, news))
+    + @early_questions.count(question => duty == :answer(question))
+    - Int(@is_asking_desk and duty == :send_latest(@id))
+    + duties.of_messages(sent, duty, news)
+}
+
+spec fn filings_duties(filings: [Filing], duty: Duty, news: [Frozen<Story>]) -> Int {
+  claim result >= 0
+
+  filings.sum(filing => duties.of_filing(filing, duty, news))
+}
+
+spec fn Review.duties(self, id: Int, duty: Duty, news: [Frozen<Story>]) -> Int {
+  duties.of_filing(@filing, duty, news)
+    + Int(@reason == :new_search and duty == :announce(@filing.search.name))
+    - Int(
+      duty is :answer(question)
+        and question.asker == id
+        and question.search == @filing.search.name
+        and @awaits(question.word, question.as_of)
+    )
+}
+
+spec fn Review.awaits(self, word: Word, as_of: Int) -> Bool {
+  as_of == @filing.compared_through and @filing.search.required.has(word) and not @counts.has(word)
+}
+
+pub spec fn Server.awaits(self, answer: Answer) -> Bool {
+  @reviews.get(answer.search) is some(review) and review.awaits(answer.word, answer.as_of)
+}
+
+spec fn Server.holds_none_twice(self, sent: [Message], news: [Frozen<Story>]) -> Bool {
+  every name: Text { @duties(sent, :hold(name), news) <= 1 }
+}
+
+// The message isn't a second copy of a search, or a reply that the server isn't waiting for.
+pub spec fn Server.expects(
+  self,
+  message: ToServer,
+  sent: [Message],
+  news: [Frozen<Story>],
+) -> Bool {
+  (every name: Text {
+    @duties(sent, :hold(name), news) + duties.of_request(@id, message, :hold(name), news) <= 1
+  })
+    and (if message is :answer(answer) { @awaits(answer) })
+    and (if message is :latest_is(_) { @is_asking_desk })
+}
+
+proof fn review_holds_search(server: Server, sent: [Message], name: Text) {
+  claim every news: News {
+    server.duties(sent, :hold(name), news) >= Int(server.reviews.has(name))
+  }
+}
