@@ -1,12 +1,13 @@
 // The rules that the news desk follows. It sends out the feed, and collects what the servers
 // report. It doesn't decide where a search is filed, or use that to route a story.
-import ./news { Item, StoryNumber }
+import ./duties { Duty }
+import ./news { Item, News, Story, StoryNumber, is_numbered }
 import ./protocol { Cluster, Message, Move, ServerId, ToDesk }
 import ./words { Word }
 
 pub type Desk {
-  cluster: Cluster,
-  latest: StoryNumber = 0,
+  pub readonly cluster: Cluster,
+  pub readonly latest: StoryNumber = 0,
   pub readonly items_published: Int = 0,
   // Reports are kept as they arrive, by the search's name. A repeated match isn't filtered out,
   // since that would hide a fault in the servers.
@@ -17,16 +18,71 @@ pub type Desk {
 
 pub fn Desk.new(cluster: Cluster) -> Desk { Desk { cluster } }
 
+// The item is the story after the latest one, or a search that was saved since that.
+pub spec fn Desk.is_next(self, item: Item, news: [Frozen<Story>]) -> Bool {
+  is_numbered(news) and match item {
+    :story(story) => @latest < news.size and identical(story, news[@latest])
+    :search(search) => search.saved_after == @latest
+  }
+}
+
 // Returns the messages that send out the feed's next item.
 pub fn Desk.publish(edit self, item: Item) -> List<Message> {
+  claim every message in result { message is :to_server(id, _) and id < @cluster.servers }
+
+  // No server misses a story that has one of its words, and a search goes to just one.
+  claim every news: News, id: ServerId {
+    if (old self).is_next(item, news) { @cluster.is_share(id, old @latest, result, @latest, news) }
+  }
+
+  claim every news: News, duty: Duty {
+    duties.of_messages(result, duty, news) == duties.of_item(item, duty, news)
+  }
+
   @items_published += 1
   match item {
     :story(story) => {
       @latest = story.number
-      servers_for(story.words, @cluster).map(id => :to_server(id, :story(story)))
+      messages = servers_for(story.words, @cluster).map(id => Message.to_server(id, :story(story)))
+      prove every news: News, id: ServerId {
+        if (old self).is_next(item, news) {
+          @cluster.is_share(id, old @latest, messages, @latest, news)
+        }
+      } by {
+        story_is_shared(@cluster, id, story, messages, news)
+      }
+
+      messages
     }
     :search(search) => [:to_server(@cluster.home_of(search.required[0]), :new_search(search))]
   }
+}
+
+proof fn story_is_shared(
+  cluster: Cluster,
+  id: Int,
+  story: Frozen<Story>,
+  messages: [Message],
+  news: [Frozen<Story>],
+) {
+  require is_numbered(news),
+    1 <= story.number <= news.size,
+    identical(story, news[story.number - 1])
+  require every message in messages {
+    message is :to_server(_, :story(sent)) and identical(sent, story)
+  }
+
+  spec copies = messages.count(message => message.is_for(id))
+  claim if copies == 0 {
+    cluster.is_share(id, story.number, messages, story.number, news)
+  }
+
+  claim if copies == 1
+      or (copies == 0 and every word in story.words { cluster.home_of(word) != id }) {
+    cluster.is_share(id, story.number - 1, messages, story.number, news)
+  }
+
+  if messages.size > 0 { story_is_shared(cluster, id, story, messages[1..], news) }
 }
 
 // A story visits the servers for its words, once each, and no others.
@@ -46,6 +102,15 @@ pub spec fn Desk.matches_of(self, search: Text) -> [StoryNumber] {
   if @matches.get(search) is some(found) { found } else { [] }
 }
 
+// How many times the duty has been done.
+pub spec fn Desk.duties_done(self, duty: Duty) -> Int {
+  match duty {
+    :tell(search, story) => @matches_of(search).count_of(story)
+    :announce(search) => Int(@first_words.has(search))
+    :hold(_) | :answer(_) | :send_latest(_) => 0
+  }
+}
+
 // Adds what the desk sends in response to `out`.
 pub fn Desk.handle(edit self, message: ToDesk, edit out: List<Message>) {
   // Each match and move that's reported is kept, even a repeat, and no other.
@@ -58,6 +123,22 @@ pub fn Desk.handle(edit self, message: ToDesk, edit out: List<Message>) {
   }
 
   claim @moves == if message is :moved(move) { old @moves + [move] } else { old @moves }
+  claim identical(
+    out,
+    if message is :what_is_latest(asker) {
+      old out + [:to_server(asker, :latest_is(@latest))]
+    } else {
+      old out
+    },
+  )
+  claim every news: News, duty: Duty {
+    if not (message is :filed(search, _) and (old @first_words).has(search)) {
+      @duties_done(duty) + duties.of_messages(out, duty, news)
+        == (old self).duties_done(duty)
+          + duties.of_messages(old out, duty, news)
+          + duties.of_report(message, duty)
+    }
+  }
 
   match message {
     :matched(search, story) => @matches.get_or_insert(search, []).push(story)

@@ -3,7 +3,9 @@
 // on.
 import ./filing { Filing }
 import ./lemmas
-import ./news { Search, Story, StoryNumber, is_match, is_numbered, matches_between, stories_with }
+import ./news {
+  Item, Search, Story, StoryNumber, is_match, is_numbered, matches_between, stories_with,
+}
 import ./protocol { Message, Question, ServerId, ToDesk, ToServer }
 
 pub type Duty =
@@ -43,6 +45,10 @@ pub spec fn of_filing(filing: Filing, duty: Duty, news: [Frozen<Story>]) -> Int 
 
 pub spec fn of_new_search(search: Search, duty: Duty, news: [Frozen<Story>]) -> Int {
   of_search(search, search.saved_after, duty, news) + Int(duty == :announce(search.name))
+}
+
+pub spec fn of_item(item: Item, duty: Duty, news: [Frozen<Story>]) -> Int {
+  if item is :search(search) { of_new_search(search, duty, news) } else { 0 }
 }
 
 // The message is on its way to server `id`.

@@ -35,6 +35,8 @@ pub spec fn Cluster.is_quiet(
 
 pub type Message = to_server(ServerId, ToServer) | to_desk(ToDesk)
 
+pub fn Message.is_for(self, id: Int) -> Bool { self is :to_server(to, _) and to == id }
+
 pub type ToServer =
   | story(Frozen<Story>)
   | new_search(Frozen<Search>)
@@ -84,6 +86,24 @@ pub spec fn Cluster.is_in_turn(
     :new_search(search) => @is_quiet(id, news, heard, search.saved_after)
     :latest_is(number) => @is_quiet(id, news, heard, number)
     :question(_) | :answer(_) | :handover(_) => false
+  }
+}
+
+// The desk's `messages` take server `id` from story `heard` to story `latest`, each in its turn.
+pub spec fn Cluster.is_share(
+  self,
+  id: Int,
+  heard: Int,
+  messages: [Message],
+  latest: Int,
+  news: [Frozen<Story>],
+) -> Bool {
+  first = messages.first() else return @is_quiet(id, news, heard, latest)
+  if first is :to_server(to, request) and to == id {
+    @is_in_turn(id, heard, request, news)
+      and @is_share(id, heard_after(request, heard), messages[1..], latest, news)
+  } else {
+    @is_share(id, heard, messages[1..], latest, news)
   }
 }
 
