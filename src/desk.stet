@@ -8,7 +8,7 @@ import ./words { Word }
 pub type Desk {
   pub readonly cluster: Cluster,
   pub readonly latest: StoryNumber = 0,
-  pub readonly items_published: Int = 0,
+  pub readonly items_published: Size = 0,
   // Reports are kept as they arrive, by the search's name. A repeated match isn't filtered out,
   // since that would hide a fault in the servers.
   pub readonly matches: Map<Text, List<StoryNumber>> = Map(),

@@ -16,6 +16,11 @@ pub type Duty =
   | answer(Question)
   | send_latest(asker: ServerId)
 
+pub spec fn Duty.is_reply_to(self, id: Int) -> Bool {
+  (self is :answer(question) and question.asker == id)
+    or (self is :send_latest(asker) and asker == id)
+}
+
 // Each function below says how many times something has the duty.
 
 // Whoever has a search has to tell of each match after the stories that it has been compared with.

@@ -8,7 +8,7 @@
 //    on that word's stories from N + 1.
 //
 // So a search is always in one place: on a shelf, under review, or in a handover.
-part server_specs
+part server_specs, proofs/server
 
 import ./duties { Duty }
 import ./filing { Filing }
@@ -47,6 +47,8 @@ pub fn Server.new(id: ServerId, cluster: Cluster) -> Server {
       result.has_heard(news) and result.is_sound([], news)
     }
   }
+
+  claim every news: News, duty: Duty { result.duties([], duty, news) == 0 }
 
   Server { id, cluster }
 }

@@ -100,9 +100,3 @@ pub spec fn Server.expects(
     and (if message is :answer(answer) { @awaits(answer) })
     and (if message is :latest_is(_) { @is_asking_desk })
 }
-
-proof fn review_holds_search(server: Server, sent: [Message], name: Text) {
-  claim every news: News {
-    server.duties(sent, :hold(name), news) >= Int(server.reviews.has(name))
-  }
-}
