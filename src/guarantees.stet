@@ -1,9 +1,36 @@
 // What a reader can rely on, stated over all of the news and not just one word's share of it.
 // Nothing calls these. They're here to be proved.
+import ./audit
 import ./filing { Filing, Policy }
 import ./history { History }
 import ./lemmas
+import ./newsroom { Newsroom }
 import ./news { Search, Story, StoryNumber, is_in_order, is_match, matches_between, stories_with }
+
+// Once messages settle, each search has matched exactly the stories that a single server would have
+// found, once each. This is the check that the command makes, so it passes for every feed, cluster
+// and order of messages.
+pub proof fn settled_matches_are_a_single_servers(room: Newsroom) {
+  require room.has_settled()
+  claim if room.outcome() returns outcome { audit.is_all_right(room.feed, outcome) }
+
+  if room.outcome() returns outcome {
+    prove every _, search in room.feed.searches {
+      audit.is_right(search, room.feed.stories, outcome)
+    } by {
+      expected = matches_between(search, room.feed.stories, search.saved_after, Int.max_value())
+      newsroom.told_of(room, search, 0)
+      listed = outcome.searches[search.name].matches
+      prove every number: StoryNumber { listed.count_of(number) == expected.count_of(number) } by {
+        newsroom.told_of(room, search, number)
+        permutation_count_of(listed, room.desk.matches_of(search.name), number)
+      }
+
+      lemmas.matches_are_sorted(search, room.feed.stories, search.saved_after, Int.max_value())
+      permutation_sorted(listed, expected, (a, b) => a < b)
+    }
+  }
+}
 
 // What a single server would have found for this search, as far as the filing has got.
 spec fn found_so_far(filing: Filing, news: [Frozen<Story>]) -> [StoryNumber] {

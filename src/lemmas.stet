@@ -1,8 +1,8 @@
 // Facts about `matches_between` and `stories_with`, which proofs use to join one stretch of stories
 // to the next.
 import ./news {
-  News, Search, Story, is_in_order, is_match, is_numbered, matches_between, stories_with,
-  true_count,
+  News, Search, Story, StoryNumber, is_in_order, is_match, is_numbered, matches_between,
+  stories_with, true_count,
 }
 import ./protocol { Cluster }
 import ./words { Word }
@@ -49,6 +49,35 @@ pub proof fn stretches_join(
   }
 }
 
+pub proof fn numbered_match(
+  search: Search,
+  news: [Frozen<Story>],
+  after: Int,
+  through: Int,
+  number: StoryNumber,
+) {
+  require is_numbered(news)
+  claim matches_between(search, news, after, through).count_of(number) == Int(
+    after < number <= through and 1 <= number <= news.size and is_match(search, news[number - 1])
+  )
+
+  if news.size > 0 {
+    numbered_match(search, news[..news.size - 1], after, through, number)
+  }
+}
+
+pub proof fn matches_are_sorted(search: Search, news: [Frozen<Story>], after: Int, through: Int) {
+  require is_numbered(news)
+
+  spec found = matches_between(search, news, after, through)
+  claim every number in found { number <= news.size }
+  claim every i in 1..found.size { found[i - 1] < found[i] }
+
+  if news.size > 0 {
+    matches_are_sorted(search, news[..news.size - 1], after, through)
+  }
+}
+
 // This is why a search may be filed under any word that it requires, and under no other.
 pub proof fn one_word_is_enough(
   search: Search,
@@ -69,6 +98,15 @@ pub proof fn one_word_is_enough(
 
 pub proof fn heard_no_further(word: Text, news: [Frozen<Story>], through: Int) {
   claim every story in stories_with(word, news, through) { story.number <= through }
+}
+
+pub proof fn is_heard(word: Word, news: [Frozen<Story>], through: Int, number: Int) {
+  require is_numbered(news)
+  claim if 1 <= number <= min(through, news.size) and news[number - 1].words.has(word) {
+    any story in stories_with(word, news, through) { story.number == number }
+  }
+
+  if news.size > 0 { is_heard(word, news[..news.size - 1], through, number) }
 }
 
 proof fn quiet_stretch(word: Word, news: [Frozen<Story>], after: Int, through: Int) {

@@ -7,7 +7,8 @@ part proofs/newsroom
 import ./desk { Desk }
 import ./duties { Duty }
 import ./feed { Feed, search_count, story_count }
-import ./news { News, Story, is_numbered }
+import ./lemmas
+import ./news { News, Search, Story, StoryNumber, is_numbered, matches_between }
 import ./outcome { Outcome }
 import ./protocol { Cluster, Message, ServerId, ToDesk, ToServer, heard_after }
 import ./server { Server }
@@ -35,6 +36,8 @@ pub type Newsroom {
   claim every server in @servers { server.is_sound([], @feed.stories) }
   claim @desk.cluster.are_sound(@from_servers, @feed.stories)
   claim every move in @desk.moves { @desk.cluster.is_sound_move(move, @feed.stories) }
+
+  claim every server in @servers { server.asks_if_behind() }
 
   // Each duty that the feed has brought so far is in one place, or has been done once.
   claim every duty: Duty {

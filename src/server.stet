@@ -35,7 +35,18 @@ pub type Server {
     every filing in shelf.filings { filing.word == word }
   }
 
-  claim every name, review in @reviews { review.filing.search.name == name }
+  // It has been compared with all of that word's stories that have come.
+  claim every _, shelf in @shelves {
+    every filing in shelf.filings {
+      every story in shelf.history.stories { story.number <= filing.compared_through }
+    }
+  }
+
+  // A review ends as soon as it has every count.
+  claim every name, review in @reviews {
+    review.filing.search.name == name
+      and any word in review.filing.search.required { not review.counts.has(word) }
+  }
 
 type Shelf { history: History = History(), filings: List<Filing> = [] }
 type Review { filing: Filing, reason: Reason, counts: Map<Word, Size> = Map() }
@@ -57,7 +68,7 @@ fn Server.is_home_of(self, word: Str) -> Bool { @cluster.home_of(word) == @id }
 
 // Adds what the server sends in response to `out`.
 pub fn Server.handle(edit self, message: ToServer, edit out: List<Message>) {
-  claim @heard_through == heard_after(message, old @heard_through)
+  claim @heard_through == heard_after(message, old @heard_through) and @asks_if_behind()
 
   // It takes on the message's duties, and keeps each or passes it on, once.
   claim every news: News, duty: Duty {
@@ -279,7 +290,18 @@ fn Server.start_review(edit self, take filing: Filing, reason: Reason, edit out:
   }
 
   search = copy filing.search.name
-  for word in filing.search.required {
+  for at, word in filing.search.required {
+    invariant every news: News, duty: Duty {
+      duties.of_messages(out, duty, news)
+        == duties.of_messages(old out, duty, news) + Int(
+          duty is :answer(asked)
+            and asked.asker == @id
+            and asked.search == search
+            and asked.as_of == filing.compared_through
+            and filing.search.required[..at].has(asked.word)
+        )
+    }
+
     question = Question { asker: @id, search, word, as_of: filing.compared_through }
     out.push(:to_server(@cluster.home_of(word), :question(question)))
   }

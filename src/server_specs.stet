@@ -100,3 +100,8 @@ pub spec fn Server.expects(
     and (if message is :answer(answer) { @awaits(answer) })
     and (if message is :latest_is(_) { @is_asking_desk })
 }
+
+// A question that has to wait isn't forgotten, since a reply from the desk is on its way.
+pub spec fn Server.asks_if_behind(self) -> Bool { @has_no_questions() or @is_asking_desk }
+
+pub spec fn Server.has_no_questions(self) -> Bool { @early_questions.size == 0 }

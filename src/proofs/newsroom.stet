@@ -140,3 +140,91 @@ proof fn share_goes_on(
     share_goes_on(cluster, id, next, messages[1..], at - 1, latest, news)
   }
 }
+
+// With no message on its way, nobody is waiting for one, so only the desk has any reports.
+pub proof fn all_is_reported(room: Newsroom, duty: Duty) {
+  spec news = room.feed.stories
+
+  require room.has_settled(), duty is :tell(_, _) | :announce(_)
+
+  claim room.desk.duties_done(duty) == brought(room.feed, room.feed.items.size, duty)
+
+  prove every held in room.servers { held.has_no_questions() } by {
+    prove every other in room.servers { other.duties([], :send_latest(held.id), news) <= 0 } by {
+      server.waits_for_desk(other, held.id, news)
+    }
+
+    none_waits(room, :send_latest(held.id))
+    server.waits_for_desk(held, held.id, news)
+  }
+
+  prove every held in room.servers { held.duties([], duty, news) == 0 } by {
+    prove every question: protocol.Question { held.duties([], :answer(question), news) == 0 } by {
+      prove every other in room.servers { other.duties([], :answer(question), news) <= 0 } by {
+        server.owes_no_answer(other, question, news)
+      }
+
+      none_waits(room, :answer(question))
+    }
+
+    server.owes_no_report(held, duty, news)
+  }
+}
+
+proof fn none_waits(room: Newsroom, reply: Duty) {
+  require room.has_settled(), reply is :answer(_) | :send_latest(_)
+  require every held in room.servers { held.duties([], reply, room.feed.stories) <= 0 }
+  claim every held in room.servers { held.duties([], reply, room.feed.stories) == 0 }
+
+  brought_once(room.feed, room.desk.items_published, reply)
+  prove servers_duties(room.servers, reply, room.feed.stories) == 0
+}
+
+proof fn brought_by_search(
+  feed: Feed,
+  published: Size,
+  search: Frozen<Search>,
+  number: StoryNumber,
+) {
+  require published <= feed.items.size,
+    feed.searches.get(search.name) is some(listed) and identical(listed, search)
+
+  spec duty = Duty.tell(search.name, number)
+  claim brought(feed, published, duty)
+    == if duties.of_new_search(search, duty, feed.stories) == 1 {
+      search_count(feed.items[..published], search.name)
+    } else {
+      0
+    }
+
+  if published > 0 { brought_by_search(feed, published - 1, search, number) }
+}
+
+// The desk has a story for a search at most as often as a single server finds it, and just as often
+// in the end.
+pub proof fn told_of(room: Newsroom, search: Frozen<Search>, number: StoryNumber) {
+  spec news = room.feed.stories
+
+  require room.feed.searches.get(search.name) is some(listed) and identical(listed, search)
+
+  spec told = room.desk.matches_of(search.name).count_of(number)
+  spec found = matches_between(search, news, search.saved_after, Int.max_value()).count_of(number)
+  claim told <= found <= 1
+  claim if room.has_settled() { told == found and room.desk.first_words.has(search.name) }
+
+  duty = Duty.tell(search.name, number)
+  prove found == duties.of_new_search(search, duty, news) by {
+    lemmas.numbered_match(search, news, search.saved_after, Int.max_value(), number)
+  }
+
+  brought_by_search(room.feed, room.desk.items_published, search, number)
+  brought_once(room.feed, room.desk.items_published, :announce(search.name))
+  prove every held in room.servers { held.duties([], duty, news) >= 0 } by {
+    server.duties_are_not_negative(held, duty, news)
+  }
+
+  if room.has_settled() {
+    all_is_reported(room, duty)
+    all_is_reported(room, :announce(search.name))
+  }
+}

@@ -39,3 +39,47 @@ pub proof fn is_expected(server: Server, message: ToServer, news: [Frozen<Story>
     prove server.duties([], :send_latest(server.id), news) < 0
   }
 }
+
+pub proof fn waits_for_desk(server: Server, asker: ServerId, news: [Frozen<Story>]) {
+  claim server.duties([], :send_latest(asker), news) <= 0
+  claim if asker == server.id
+      and server.asks_if_behind()
+      and server.duties([], :send_latest(asker), news) == 0 {
+    server.has_no_questions()
+  }
+}
+
+pub proof fn owes_no_answer(server: Server, question: Question, news: [Frozen<Story>]) {
+  require server.has_no_questions()
+  claim server.duties([], :answer(question), news) <= 0
+}
+
+// A server that waits for nothing, and has had all of its stories, has nothing left to report.
+pub proof fn owes_no_report(server: Server, duty: Duty, news: [Frozen<Story>]) {
+  require duty is :tell(_, _) | :announce(_)
+  require is_numbered(news), server.has_heard(news), server.is_sound([], news)
+  require server.cluster.is_quiet(server.id, news, server.heard_through, news.size)
+  require server.has_no_questions(),
+    every question: Question { server.duties([], :answer(question), news) == 0 }
+  claim server.duties([], duty, news) == 0
+
+  if server.reviews.values().first() is some(review)
+      and review.filing.search.required.first_where(word => not review.counts.has(word))
+        is some(word) {
+    question = Question {
+      asker: server.id,
+      search: review.filing.search.name,
+      word,
+      as_of: review.filing.compared_through,
+    }
+
+    prove server.duties([], :answer(question), news) < 0
+  }
+
+  prove server.reviews.size == 0
+  prove every word, shelf in server.shelves { filings_duties(shelf.filings, duty, news) == 0 } by {
+    prove every filing in shelf.filings { duties.of_filing(filing, duty, news) == 0 } by {
+      if duty is :tell(_, number) { lemmas.is_heard(word, news, server.heard_through, number) }
+    }
+  }
+}
