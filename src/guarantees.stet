@@ -32,6 +32,32 @@ pub proof fn settled_matches_are_a_single_servers(room: Newsroom) {
   }
 }
 
+// Even before then, a reader is never told of a story twice, or of one that doesn't match.
+pub proof fn no_match_is_false_or_repeated(room: Newsroom, name: Text, number: StoryNumber) {
+  require room.feed.searches.has(name)
+
+  spec search = room.feed.searches[name]
+  claim room.desk.matches_of(name).count_of(number) <= 1
+  claim if room.desk.matches_of(name).has(number) {
+    search.saved_after < number <= room.feed.stories.size
+      and is_match(search, room.feed.stories[number - 1])
+  }
+
+  newsroom.told_of(room, search, number)
+  lemmas.numbered_match(search, room.feed.stories, search.saved_after, Int.max_value(), number)
+}
+
+// A search that has been sent out is in exactly one place: on a shelf, under review, or in a
+// message.
+pub proof fn search_is_in_one_place(room: Newsroom, name: Text) {
+  spec sent_out = room.feed.items[..room.desk.items_published]
+  claim room.servers.sum(server => server.copies_of(name))
+      + (room.from_desk + room.from_servers).count(message => message.carries(name))
+    == Int(any item in sent_out { item is :search(search) and search.name == name })
+
+  newsroom.copies_are_duties(room, name)
+}
+
 // What a single server would have found for this search, as far as the filing has got.
 spec fn found_so_far(filing: Filing, news: [Frozen<Story>]) -> [StoryNumber] {
   matches_between(filing.search, news, filing.search.saved_after, filing.compared_through)

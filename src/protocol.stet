@@ -37,6 +37,11 @@ pub type Message = to_server(ServerId, ToServer) | to_desk(ToDesk)
 
 pub fn Message.is_for(self, id: Int) -> Bool { self is :to_server(to, _) and to == id }
 
+pub spec fn Message.carries(self, name: Text) -> Bool {
+  (self is :to_server(_, :new_search(search)) and search.name == name)
+    or (self is :to_server(_, :handover(filing)) and filing.search.name == name)
+}
+
 pub type ToServer =
   | story(Frozen<Story>)
   | new_search(Frozen<Search>)

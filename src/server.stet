@@ -69,6 +69,7 @@ fn Server.is_home_of(self, word: Str) -> Bool { @cluster.home_of(word) == @id }
 // Adds what the server sends in response to `out`.
 pub fn Server.handle(edit self, message: ToServer, edit out: List<Message>) {
   claim @heard_through == heard_after(message, old @heard_through) and @asks_if_behind()
+  claim never uses Filing.refile except [Review.finish]  // So only a review moves a search.
 
   // It takes on the message's duties, and keeps each or passes it on, once.
   claim every news: News, duty: Duty {
@@ -395,6 +396,20 @@ fn Review.finish(take self, cluster: Cluster) -> List<Message> {
     and id == cluster.home_of(handed.word)
     and identical(handed.search, old @filing.search)
     and handed.compared_through == old @filing.compared_through
+
+  // The desk is told just where the search went, and no move goes unreported.
+  claim result.last() is some(:to_server(_, :handover(handed)))
+    and if old @reason == :new_search {
+      result is [:to_desk(:filed(name, word)), _]
+        and name == handed.search.name
+        and word == handed.word
+    } else if handed.word == old @filing.word {
+      result.size == 1
+    } else {
+      result is [:to_desk(:moved(move)), _]
+        and (move.search, move.after) == (handed.search.name, handed.compared_through)
+        and (move.from.word, move.to.word) == (old @filing.word, handed.word)
+    }
 
   from = @counted_word()
   @filing.refile(@counts)

@@ -105,3 +105,8 @@ pub spec fn Server.expects(
 pub spec fn Server.asks_if_behind(self) -> Bool { @has_no_questions() or @is_asking_desk }
 
 pub spec fn Server.has_no_questions(self) -> Bool { @early_questions.size == 0 }
+
+pub spec fn Server.copies_of(self, name: Text) -> Int {
+  @shelves.values().sum(shelf => shelf.filings.count(filing => filing.search.name == name))
+    + @reviews.values().count(review => review.filing.search.name == name)
+}

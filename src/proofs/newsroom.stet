@@ -228,3 +228,24 @@ pub proof fn told_of(room: Newsroom, search: Frozen<Search>, number: StoryNumber
     all_is_reported(room, :announce(search.name))
   }
 }
+
+pub proof fn copies_are_duties(room: Newsroom, name: Text) {
+  spec copies = search_count(room.feed.items[..room.desk.items_published], name)
+  claim room.servers.sum(held => held.copies_of(name))
+      + (room.from_desk + room.from_servers).count(message => message.carries(name))
+    == copies
+  claim copies <= 1
+
+  news = room.feed.stories
+  brought_once(room.feed, room.desk.items_published, :hold(name))
+  prove every held in room.servers {
+    held.copies_of(name) == held.duties([], :hold(name), news)
+  } by {
+    server.copies_are_duties(held, name, news)
+  }
+
+  prove room.servers.sum(held => held.copies_of(name))
+    == servers_duties(room.servers, :hold(name), news)
+  prove (room.from_desk + room.from_servers).count(message => message.carries(name))
+    == duties.of_messages(room.from_desk + room.from_servers, :hold(name), news)
+}

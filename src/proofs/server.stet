@@ -83,3 +83,7 @@ pub proof fn owes_no_report(server: Server, duty: Duty, news: [Frozen<Story>]) {
     }
   }
 }
+
+pub proof fn copies_are_duties(server: Server, name: Text, news: [Frozen<Story>]) {
+  claim server.copies_of(name) == server.duties([], :hold(name), news)
+}
