@@ -120,10 +120,7 @@ pub proof fn catching_up(
     == of_filing(after, duty, news)
       + of_matches(before.search.name, matches_between(before.search, history, from, to), duty)
 
-  if from == to {
-    lemmas.empty_stretch(before.search, history, from, to)
-  } else {
-    lemmas.heard_no_further(before.word, news, heard_through)
+  if from < to {
     lemmas.one_word_is_enough(before.search, before.word, news, heard_through, from, to)
     matches_are_duties(before.search, from, to, duty, news)
   }

@@ -145,8 +145,6 @@ pub proof fn quiet_server(
     if cluster.home_of(word) == id {
       identical(stories_with(word, news, through), stories_with(word, news, after))
     }
-  } by {
-    quiet_stretch(word, news, after, through)
   }
 }
 

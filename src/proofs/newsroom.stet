@@ -31,11 +31,7 @@ proof fn is_within_total(servers: [Server], id: ServerId, duty: Duty, news: [Fro
     every other, held in servers { other == id or not duty.is_reply_to(held.id) }
   claim servers[id].duties([], duty, news) <= servers_duties(servers, duty, news)
 
-  prove every other in servers.without(id) { other.duties([], duty, news) >= 0 } by {
-    server.duties_are_not_negative(other, duty, news)
-  }
-
-  sum_without(servers, id, held => held.duties([], duty, news))
+  prove every other in servers.without(id) { other.duties([], duty, news) >= 0 }
 }
 
 proof fn brought_once(feed: Feed, published: Size, duty: Duty) {
@@ -149,6 +145,7 @@ pub proof fn all_is_reported(room: Newsroom, duty: Duty) {
 
   claim room.desk.duties_done(duty) == brought(room.feed, room.feed.items.size, duty)
 
+  // No server is waiting for the desk, so each has answered all of its questions.
   prove every held in room.servers { held.has_no_questions() } by {
     prove every other in room.servers { other.duties([], :send_latest(held.id), news) <= 0 } by {
       server.waits_for_desk(other, held.id, news)
@@ -164,20 +161,18 @@ pub proof fn all_is_reported(room: Newsroom, duty: Duty) {
         server.owes_no_answer(other, question, news)
       }
 
-      none_waits(room, :answer(question))
+      none_waits(room, :answer(question))  // No server owes this answer, so no review is open.
     }
 
     server.owes_no_report(held, duty, news)
   }
 }
 
+// Replies and the waits for them add up to 0, so if no reply is owed, nobody is waiting.
 proof fn none_waits(room: Newsroom, reply: Duty) {
   require room.has_settled(), reply is :answer(_) | :send_latest(_)
   require every held in room.servers { held.duties([], reply, room.feed.stories) <= 0 }
   claim every held in room.servers { held.duties([], reply, room.feed.stories) == 0 }
-
-  brought_once(room.feed, room.desk.items_published, reply)
-  prove servers_duties(room.servers, reply, room.feed.stories) == 0
 }
 
 proof fn brought_by_search(
@@ -244,8 +239,6 @@ pub proof fn copies_are_duties(room: Newsroom, name: Text) {
     server.copies_are_duties(held, name, news)
   }
 
-  prove room.servers.sum(held => held.copies_of(name))
-    == servers_duties(room.servers, :hold(name), news)
   prove (room.from_desk + room.from_servers).count(message => message.carries(name))
     == duties.of_messages(room.from_desk + room.from_servers, :hold(name), news)
 }
