@@ -37,6 +37,7 @@ pub type Newsroom {
   claim @desk.cluster.are_sound(@from_servers, @feed.stories)
   claim every move in @desk.moves { @desk.cluster.is_sound_move(move, @feed.stories) }
 
+  // A question that came early isn't forgotten.
   claim every server in @servers { server.asks_if_behind() }
 
   // Each duty that the feed has brought so far is in one place, or has been done once.
@@ -56,6 +57,7 @@ spec fn servers_duties(servers: [Server], duty: Duty, news: [Frozen<Story>]) -> 
   servers.sum(server => server.duties([], duty, news))
 }
 
+// How many times the first `published` items bring the duty.
 spec fn brought(feed: Feed, published: Int, duty: Duty) -> Int {
   require 0 <= published <= feed.items.size
 

@@ -8,6 +8,8 @@
 //    on that word's stories from N + 1.
 //
 // So a search is always in one place: on a shelf, under review, or in a handover.
+//
+// The claims here are about one message. newsroom.stet proves that their conditions always hold.
 part server_specs, proofs/server
 
 import ./duties { Duty }
@@ -82,6 +84,7 @@ pub fn Server.handle(edit self, message: ToServer, edit out: List<Message>) {
     }
   }
 
+  // Its histories stay complete, and each count that it sends is true.
   claim every news: News {
     if (old self).has_heard(news)
         and (old self).is_sound(old out, news)
@@ -203,6 +206,7 @@ fn Server.add_to_shelf(edit self, word: Word, story: Frozen<Story>, edit out: Li
 
     invariant every other: Word { @has_gained(old self, other, story, other == word) }
 
+    // This is the search's only copy, so a review of it won't replace another.
     proof review_holds_search(self, out, filing.search.name)
     prove every news: News {
       filings_duties(waiting[at..], :hold(filing.search.name), news) >= 1

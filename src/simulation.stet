@@ -35,6 +35,9 @@ type Simulation {
 
 // The desk publishes one item in each tick.
 pub fn run(items: [Item], cluster: Cluster, faults: Faults) -> Run {
+  // Nothing here tidies the outcome, which is what gets checked.
+  claim last Outcome.new(_, _) returned outcome and identical(outcome, result.outcome)
+
   var simulation = Simulation(items, cluster, faults)
 
   // A node with an unacknowledged message has a timer running, so no events means no more work.

@@ -145,13 +145,13 @@ pub proof fn all_is_reported(room: Newsroom, duty: Duty) {
 
   claim room.desk.duties_done(duty) == brought(room.feed, room.feed.items.size, duty)
 
-  // No server is waiting for the desk, so each has answered all of its questions.
+  // Each server has answered all of its questions.
   prove every held in room.servers { held.has_no_questions() } by {
     prove every other in room.servers { other.duties([], :send_latest(held.id), news) <= 0 } by {
       server.waits_for_desk(other, held.id, news)
     }
 
-    none_waits(room, :send_latest(held.id))
+    none_waits(room, :send_latest(held.id))  // The desk owes no reply, so no server awaits one.
     server.waits_for_desk(held, held.id, news)
   }
 
