@@ -48,6 +48,11 @@ test "a line that's wrong is refused" {
   expect problem_with("search a: snow -Snow") == :contradiction
 }
 
+test "a term that looks excluded is never required" {
+  term = each("\u{2013}snow", "\u{2212}snow", "\u{640}ثلج", "ثلج-", `"-snow"`, "!snow")
+  expect problem_with("search a: rain {term}") is not none
+}
+
 test "a damaged feed is read or refused" (position: u16, new_byte: u8?) {
   var input = copy "# Monday\nsearch amal: مطر -snow\nstory: مطر today\n".bytes
   index = Int(position) % input.size
