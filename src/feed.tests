@@ -53,6 +53,19 @@ test "a term that looks excluded is never required" {
   expect problem_with("search a: rain {term}") is not none
 }
 
+// A reader means something by a mark, as in `port*` or `C++`, so it mustn't just be dropped.
+test "the only punctuation or symbol that a term can have is a - before it" {
+  ranges = unicode.category_ranges(each("P", "S")) else panic("those are categories")
+  for range in ranges.chunks(2) {
+    for code in range[0]..=range[1] {
+      mark = Char.of(u32(code)) else panic("a category only has characters")
+      for term in ["{mark}snow", "-{mark}snow", "snow{mark}", "sn{mark}ow"] {
+        expect (problem_with("search a: rain {term}") is none) == (term == "-snow")
+      }
+    }
+  }
+}
+
 test "a damaged feed is read or refused" (position: u16, new_byte: u8?) {
   var input = copy "# Monday\nsearch amal: مطر -snow\nstory: مطر today\n".bytes
   index = Int(position) % input.size
