@@ -15,7 +15,7 @@
 - A word is a run of letters and digits. Case, accents, Arabic vowel marks, hamza on a letter and tatweel are ignored. ى is the same as ي, ة as ه, and ٢ as 2.
 - A word counts once for each story that has it, however often the story repeats it.
 - A search's name has no spaces or colons, and no two searches share one.
-- Each term of a search is one word, so `covid-19` is refused, and is written `covid 19`.
+- Each term of a search is one word, with no punctuation or symbol but a plain `-` before it. So `covid-19` (write `covid 19`), `storm,`, `port*` and `–football` with an en dash are refused, as is a term that starts with a tatweel.
 - A search that requires no word, or both requires and excludes one, is refused. One bad line refuses the whole feed.
 - A new search is filed under its rarest required word at the story that it was saved after. That isn't listed as a move.
 - Of equally rare words, a search keeps the one that it's under, and otherwise takes the first that it names.

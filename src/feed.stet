@@ -48,7 +48,7 @@ pub table Problem | message: Str {
   not_utf8        | "the line isn't UTF-8"
   unknown_line    | "expected `story: HEADLINE` or `search NAME: WORDS`"
   repeated_name   | "an earlier search has this name"
-  not_one_word    | "each term of a search must be one word, with a - before it to exclude it"
+  not_one_word    | "a term is one word, with no punctuation or symbol but a plain - before it"
   none_required   | "a search must require at least one word"
   contradiction   | "a search can't both require and exclude a word"
 }
@@ -87,7 +87,7 @@ fn Feed.add_search(edit self, name: Str, text: Str) {
   if @searches.has(name) { fail Problem.repeated_name }
   var required = Set<Word>(), excluded = Set<Word>()
   for term in terms(text) {
-    [word] = words.split(term) else fail Problem.not_one_word
+    word = words.only_word(trim(term.trim_prefix("-"))) else fail Problem.not_one_word
     if term.starts_with("-") {
       excluded.add(word)
     } else {

@@ -30,6 +30,11 @@ test "a byte-order mark, CR LF and direction marks are accepted" {
   expect feed.stories[0].headline == "مطر"
 }
 
+test "a term can have vowel marks, stretching, and a direction mark after its -" {
+  search = parse("search a: مَطـــر -\u{200f}ثلج").searches["a"]
+  expect search.required == ["مطر"] and search.excluded == ["ثلج"]
+}
+
 fn problem_with(line: [u8]) -> Problem? {
   _ = parse(concat(["search first: rain\n", line])) catch e {
     expect e.line_number == 2

@@ -16,6 +16,14 @@ pub fn split(text: Str) -> List<Word> {
     .filter(word => not word.is_empty())
 }
 
+// Returns none unless `text` is one word and nothing else.
+pub fn only_word(text: Str) -> Word? {
+  // With no letter before it, a tatweel is being used as a dash.
+  if text.starts_with("{tatweel}") or not text.chars.all(c => is_part_of_word(c)) { return none }
+  [word] = split(text) else return none
+  word
+}
+
 // Vowel marks and invisible characters, such as direction marks, don't end a word.
 fn is_part_of_word(c: Char) -> Bool {
   unicode.is_letter(c)
