@@ -15,14 +15,25 @@ def cpu_seconds(options):
     return resource.getrusage(resource.RUSAGE_CHILDREN).ru_utime - before
 
 
-def searches(name, words):
-    return [f"search {name}{n}: {words.format(n % 500)}" for n in range(SIZE)]
+def searches(name, words, count=SIZE):
+    return [f"search {name}{n}: {words.format(n % 500)}" for n in range(count)]
 
 
-lines = searches("a", "storm town{}") + ["story: calm"] + searches("b", "town{} storm")
-with open("feed", "w") as feed:
-    feed.write("\n".join(lines))
+def stories(words, count):
+    return [f"story: {words.format(n % 500)}" for n in range(count)]
 
-calm = cpu_seconds("--servers 16 --crashes 0 --loss 0")
-slow = cpu_seconds("--servers 16 --delay 1000")
-assert slow < MAX_SLOWDOWN * calm, f"{slow:.1f} s, against {calm:.1f} s without faults"
+
+# Each gives the server for "storm" a long queue of one kind, while the others are asking it things.
+FEEDS = {
+    "searches": searches("a", "storm town{}") + stories("calm", 1) + searches("b", "town{} storm"),
+    "stories": stories("storm day{}", SIZE // 2) + searches("a", "town{} storm", SIZE // 4),
+    "moves and matches": searches("a", "storm town{}") + stories("storm town{}", 500),
+}
+
+for queue, lines in FEEDS.items():
+    with open("feed", "w") as feed:
+        feed.write("\n".join(lines))
+    calm = cpu_seconds("--servers 16 --crashes 0 --loss 0")
+    for faults in ["--delay 1000", "--loss 100", "--loss 95 --duplicates 100"]:
+        slow = cpu_seconds(f"--servers 16 --crashes 0 {faults}")
+        assert slow < MAX_SLOWDOWN * calm, f"{queue}, {faults}: {slow:.1f} s, not {calm:.1f} s"
