@@ -27,8 +27,8 @@ pub type Server {
   pub readonly cluster: Cluster,
   pub readonly heard_through: StoryNumber = 0,  // No story up to this one is still on its way here.
   shelves: Map<Word, Shelf> = Map(),
-  reviews: Map<Text, Review> = Map(),    // by the search's name
-  early_questions: List<Question> = [],  // These are about stories after `heard_through`.
+  reviews: Map<Text, Review> = Map(),        // by the search's name
+  early_questions: Heap<Question> = Heap(),  // These are about stories after `heard_through`.
   is_asking_desk: Bool = false,
   pub readonly comparisons: Int = 0,
 }
@@ -49,6 +49,8 @@ pub type Server {
     review.filing.search.name == name
       and any word in review.filing.search.required { not review.counts.has(word) }
   }
+
+  claim is_heap(@early_questions.items(), is_about_earlier_story)
 
 type Shelf { history: History = History(), filings: List<Filing> = [] }
 type Review { filing: Filing, reason: Reason, counts: Map<Word, Size> = Map() }
@@ -104,7 +106,7 @@ pub fn Server.handle(edit self, message: ToServer, edit out: List<Message>) {
       @skip_to(number)
       @is_asking_desk = false
     }
-    :question(question) => @early_questions.push(question)
+    :question(question) => @early_questions.push(question, is_about_earlier_story)
     :answer(answer) => @add_answer(answer, edit out)
     :handover(filing) => {
       proof review_holds_search(self, out, filing.search.name)
@@ -315,6 +317,8 @@ fn Server.start_review(edit self, take filing: Filing, reason: Reason, edit out:
 }
 
 fn Server.answer_questions(edit self, edit out: List<Message>) {
+  // No question is left waiting that could be answered.
+  claim every question in @early_questions.items() { question.as_of > @heard_through }
   claim every news: News, duty: Duty {
     @duties(out, duty, news) == (old self).duties(old out, duty, news)
   }
@@ -323,21 +327,12 @@ fn Server.answer_questions(edit self, edit out: List<Message>) {
     if (old self).has_heard(news) and (old self).is_sound(old out, news) { @is_sound(out, news) }
   }
 
-  for at, question in @early_questions {
-    invariant every news: News, duty: Duty {
-      duties.of_messages(out, duty, news)
-        == duties.of_messages(old out, duty, news) + @early_questions[..at].count(
-          asked => asked.as_of <= @heard_through and duty == :answer(asked)
-        )
-    }
-
-    if question.as_of > @heard_through { continue }
+  while @early_questions.peek() is some(first) and first.as_of <= @heard_through {
+    question = @early_questions.pop(is_about_earlier_story) else panic("there is a first one")
     count = @recent_count(question.word, question.as_of)
     answer = Answer { search: question.search, word: question.word, as_of: question.as_of, count }
     out.push(:to_server(question.asker, :answer(answer)))
   }
-
-  @early_questions.retain(question => question.as_of > @heard_through)
 
   // A story that has none of this server's words never comes, so only the desk can end the wait.
   if not @early_questions.is_empty() and not @is_asking_desk {
@@ -345,6 +340,8 @@ fn Server.answer_questions(edit self, edit out: List<Message>) {
     out.push(:to_desk(:what_is_latest(@id)))
   }
 }
+
+fn is_about_earlier_story(a: Question, b: Question) -> Bool { a.as_of < b.as_of }
 
 fn Server.recent_count(self, word: Word, as_of: StoryNumber) -> Size {
   proved require as_of <= @heard_through  // A count is never given while it could still grow.

@@ -30,7 +30,7 @@ pub spec fn Server.has_heard(self, news: [Frozen<Story>]) -> Bool {
 pub spec fn Server.is_sound(self, sent: [Message], news: [Frozen<Story>]) -> Bool {
   @id < @cluster.servers
     and @cluster.are_sound(sent, news)
-    and (every question in @early_questions {
+    and (every question in @early_questions.items() {
       @is_home_of(question.word) and question.asker < @cluster.servers
     })
     and (every word, _ in @shelves { @is_home_of(word) })
@@ -53,7 +53,7 @@ pub spec fn Server.can_receive(self, message: ToServer, news: [Frozen<Story>]) -
 pub spec fn Server.duties(self, sent: [Message], duty: Duty, news: [Frozen<Story>]) -> Int {
   @shelves.values().sum(shelf => filings_duties(shelf.filings, duty, news))
     + @reviews.values().sum(review => review.duties(@id, duty, news))
-    + @early_questions.count(question => duty == :answer(question))
+    + @early_questions.items().count(question => duty == :answer(question))
     - Int(@is_asking_desk and duty == :send_latest(@id))
     + duties.of_messages(sent, duty, news)
 }
