@@ -4,6 +4,12 @@ test "punctuation and symbols end a word" {
   expect split("storm\u{200b}warning") == ["storm", "warning"]
 }
 
+test "so do the signs that Unicode calls letters" {
+  expect split("مولد النبي محمد\u{fdfa}") == ["مولد", "النبي", "محمد"]
+  expect split("\u{2139}\u{fe0f}Storm warning") == ["storm", "warning"]
+  expect split("Gaza\u{2bc}s port") == ["gaza", "s", "port"]
+}
+
 test "text without letters or digits has no words" {
   expect split(each("", " ", "?!", "\u{640}\u{640}", "\u{200f}", "\u{64e}")).is_empty()
 }
