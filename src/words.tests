@@ -10,6 +10,25 @@ test "so do the signs that Unicode calls letters" {
   expect split("Gaza\u{2bc}s port") == ["gaza", "s", "port"]
 }
 
+// The characters in one of Unicode's categories, or with one of its properties.
+fn characters(property: Str) -> List<Char> {
+  ranges = unicode.property_ranges(property) else panic("no such property")
+  var found = List<Char>()
+  for range in ranges.chunks(2) {
+    for code in range[0]..=range[1] { found.push(Char.of(u32(code)) else panic("a surrogate")) }
+  }
+
+  found
+}
+
+test "no emoji, sign for a whole phrase or kind of apostrophe hides the words beside it" {
+  emoji = characters("Extended_Pictographic")
+  phrases = characters("Arabic").filter(c => unicode.words(unicode.nfkd("{c}")).size > 1)
+  for sign in emoji + phrases + "'`´‘’′ʹʻʼʽʾʿ".char_list() {
+    expect split("storm{sign}مطر") == ["storm", "مطر"]
+  }
+}
+
 test "text without letters or digits has no words" {
   expect split(each("", " ", "?!", "\u{640}\u{640}", "\u{200f}", "\u{64e}")).is_empty()
 }
