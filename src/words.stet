@@ -26,9 +26,17 @@ pub fn only_word(text: Str) -> Word? {
 
 // Vowel marks and invisible characters, such as direction marks, don't end a word.
 fn is_part_of_word(c: Char) -> Bool {
-  unicode.is_letter(c)
+  is_letter(c)
     or unicode.is_digit(c)
     or (unicode.category(c) is :nonspacing_mark | :format and c != zero_width_space)
+}
+
+// Unicode calls a few signs letters, though a reader sees them as standing beside a word.
+table is_letter(c: Char) -> Bool {
+  '\u{2b9}'..='\u{2bf}'    => false  // apostrophes
+  '\u{2139}'               => false  // the emoji for information
+  '\u{fdfa}' or '\u{fdfb}' => false  // honorifics that each stand for a whole phrase
+  else                     => unicode.is_letter(c)
 }
 
 fn standard_spelling(typed: Str) -> Word {
@@ -39,7 +47,7 @@ fn standard_spelling(typed: Str) -> Word {
   for c in unicode.fold_full(unicode.nfkd(typed)).chars {
     if unicode.digit_value(c) is some(digit) {
       word.add_int(digit)
-    } else if unicode.is_letter(c) and c != tatweel {
+    } else if is_letter(c) and c != tatweel {
       word.push_char(standard_letter(c))
     }
   }
