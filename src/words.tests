@@ -37,6 +37,12 @@ test "case and accents are ignored" {
   expect split(each("CAFE", "Café", "cafe\u{301}")) == ["cafe"]
 }
 
+test "so are those that Unicode doesn't take apart" {
+  expect split("Kılıçdaroğlu") == split("KILIÇDAROĞLU")
+  expect split("Ørsted Łódź Đoković") == ["orsted", "lodz", "dokovic"]
+  expect split("لَهُ\u{6e5}") == ["له"]
+}
+
 test "Arabic vowel marks, stretching and direction marks are ignored" {
   expect split(each("مَطَرٌ", "مطـــر", "\u{200f}مطر\u{200f}", "\u{fee3}\u{fec4}\u{feae}")) == ["مطر"]
 }
