@@ -43,6 +43,32 @@ test "so are those that Unicode doesn't take apart" {
   expect split("لَهُ\u{6e5}") == ["له"]
 }
 
+test "every Latin letter gives one standard word, whatever its case" {
+  for letter in characters("Latin").filter(c => unicode.is_letter(c)) {
+    typed = "a{letter}"
+    [word] = split(typed) else panic("{typed} isn't one word")
+    for other in [unicode.upper(typed), unicode.lower(typed), word] {
+      expect split(other) == [word]
+    }
+  }
+}
+
+test "the accented letters of European languages can all be typed on an English keyboard" {
+  for letter in characters("Latin").filter(c => c <= '\u{17f}') {
+    // These are letters of their own, and not English ones with a mark.
+    if letter is 'Þ' | 'þ' | 'ĸ' | 'Ŋ' | 'ŋ' { continue }
+    expect split("{letter}") is [word] and word.is_ascii()
+  }
+}
+
+test "no Arabic mark or modifier changes a word" {
+  for mark in characters("scx=Arabic") {
+    if unicode.category(mark) is :nonspacing_mark | :modifier_letter {
+      expect split("مط{mark}ر") == ["مطر"]
+    }
+  }
+}
+
 test "Arabic vowel marks, stretching and direction marks are ignored" {
   expect split(each("مَطَرٌ", "مطـــر", "\u{200f}مطر\u{200f}", "\u{fee3}\u{fec4}\u{feae}")) == ["مطر"]
 }
