@@ -13,7 +13,7 @@
 
 ## Other rules
 - A word is a run of letters and digits, so any apostrophe or emoji ends one, as do the signs ﷺ and ﷻ.
-- Case, accents, Arabic vowel marks, hamza on a letter and tatweel are ignored. ى is the same as ي, ة as ه, and ٢ as 2.
+- Case, accents, Arabic vowel marks, hamza on a letter and tatweel are ignored. ى and the Persian ی are the same as ي, ک as ك, ة as ه, ٢ as 2, ø as o, and æ as ae.
 - A word counts once for each story that has it, however often the story repeats it.
 - A search's name has no spaces or colons, and no two searches share one.
 - Each term of a search is one word, with no punctuation or symbol but a plain `-` before it. So `covid-19` (write `covid 19`), `storm,`, `port*` and `–football` with an en dash are refused, as is a term that starts with a tatweel.

@@ -1,11 +1,12 @@
 // Splits Arabic and English text into words, in a standard spelling, so that a search finds a word
 // however the reader or the journalist typed it.
+import text_search
 import unicode
 
 // A word in its standard spelling.
 pub type Word = Text
 
-const tatweel = '\u{640}'  // This only stretches an Arabic word, though Unicode calls it a letter.
+const tatweel = '\u{640}'  // This only stretches an Arabic word.
 const zero_width_space = '\u{200b}'
 
 // Returns the words of `text` in order, with any repeats.
@@ -42,17 +43,23 @@ table is_letter(c: Char) -> Bool {
 fn standard_spelling(typed: Str) -> Word {
   if typed.is_ascii() { return typed.lower_ascii() }
 
-  // NFKD turns an accent or a hamza into a separate mark, which is then left out.
+  // NFKD turns an accent or a hamza into a separate mark, which is then left out. It doesn't take
+  // apart letters such as ø and ł, but `text_search.fold` knows those.
   var word = ""
-  for c in unicode.fold_full(unicode.nfkd(typed)).chars {
+  for c in text_search.fold(unicode.fold_full(unicode.nfkd(typed))).chars {
     if unicode.digit_value(c) is some(digit) {
       word.add_int(digit)
-    } else if is_letter(c) and c != tatweel {
+    } else if is_letter(c) and not is_arabic_modifier(c) {
       word.push_char(standard_letter(c))
     }
   }
 
   word
+}
+
+// Unicode calls these letters too: the tatweel, and the small waw and yehs that mark a long vowel.
+fn is_arabic_modifier(c: Char) -> Bool {
+  c == tatweel or (unicode.category(c) is :modifier_letter and unicode.script(c) is :arabic)
 }
 
 // Arabic letters that writers use in place of each other.

@@ -45,7 +45,7 @@ test "so are those that Unicode doesn't take apart" {
 
 test "every Latin letter gives one standard word, whatever its case" {
   for letter in characters("Latin").filter(c => unicode.is_letter(c)) {
-    typed = "a{letter}"
+    typed = "{letter}"
     [word] = split(typed) else panic("{typed} isn't one word")
     for other in [unicode.upper(typed), unicode.lower(typed), word] {
       expect split(other) == [word]
@@ -55,8 +55,7 @@ test "every Latin letter gives one standard word, whatever its case" {
 
 test "the accented letters of European languages can all be typed on an English keyboard" {
   for letter in characters("Latin").filter(c => c <= '\u{17f}') {
-    // These are letters of their own, and not English ones with a mark.
-    if letter is 'Þ' | 'þ' | 'ĸ' | 'Ŋ' | 'ŋ' { continue }
+    if letter is 'Þ' | 'þ' { continue }  // This is a letter of its own, and not one with a mark.
     expect split("{letter}") is [word] and word.is_ascii()
   }
 }
@@ -76,6 +75,7 @@ test "Arabic vowel marks, stretching and direction marks are ignored" {
 test "Arabic letters that stand in for each other are the same" {
   expect split("إضراب أزمة آثار ٱتفاق") == split("اضراب ازمه اثار اتفاق")
   expect split("مستشفى") == split("مستشفي")
+  expect split("ال\u{6a9}و\u{6cc}ت") == ["الكويت"]  // with a Persian kaf and yeh
 }
 
 test "digits are the same in either script" { expect split("٢٠٢٧") == ["2027"] }
