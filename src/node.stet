@@ -36,6 +36,12 @@ pub type Node {
   pub readonly unsynced: Size = 0,  // how many of the journal's last inputs a crash could lose
   links: Map<Address, Link> = Map(),
 }
+  claim @unsynced <= @journal.inputs.size
+
+  // An input that has been synced stays so.
+  claim every method { (old self).synced().is_prefix_of(@synced()) }
+
+spec fn Node.synced(self) -> [Input] { @journal.inputs[..@journal.inputs.size - @unsynced] }
 
 pub type Role = desk(Desk) | server(Server)
 
@@ -104,6 +110,7 @@ pub fn Node.start(address: Address, cluster: Cluster, take journal: Journal) -> 
 // Loses the node's memory, and the last `lost` inputs in its journal.
 pub fn Node.crash(take self, lost: Size) -> Journal {
   require lost <= @unsynced
+  claim (old self).synced().is_prefix_of(result.inputs)
   claim identical(result.inputs, (old @journal.inputs)[..old @journal.inputs.size - lost])
   claim every from: Address, sent: List<Message> {
     if (old self).follows(from, sent) { messages_from(from, result.inputs).is_prefix_of(sent) }
