@@ -11,23 +11,51 @@ pub table Topic | word: Str {
   port          | "port"
   strike        | "strike"
   rain          | "مطر"
-  wind          | "رياح"
+  heat          | "حر"  // This has only two letters.
 }
 
-pub type Line = story(Topic, Topic?, Topic?) | search(Topic, Topic?, Topic?, excluded: Topic?)
+pub table Conjunction | letter: Str {
+  wa                  | "و"
+  fa                  | "ف"
+}
+
+pub table Preposition | letter: Str {
+  bi                  | "ب"
+  ka                  | "ك"
+  li                  | "ل"
+}
+
+// A search's word, and a story's. The model knows which prefixes it put on, so it never has to take
+// any off.
+pub data Term { topic: Topic, has_article: Bool }
+pub data Mention { conjunction: Conjunction?, preposition: Preposition?, term: Term }
+
+pub type Line = story(Mention, Mention?, Mention?) | search(Term, Term?, Term?, excluded: Term?)
 pub type Few = Int where 1 <= it <= 5
 pub data World { lines: List<Line>, servers: Few, window: Few, hot: Few }
 
 data Saved { name: Text, required: List<Text>, excluded: List<Text>, saved_after: Size }
 
-fn words_of(topics: [Topic?]) -> List<Text> {
-  var words = List<Text>()
-  for topic in topics {
-    if topic is some(named) { words.push_unique(named.word) }
-  }
-
-  words
+fn Term.word(self) -> Text {
+  if @has_article { "ال" + @topic.word } else { @topic.word }
 }
+
+fn Mention.written(self) -> Text {
+  conjunction = @conjunction?.letter else ""
+  if @preposition == :li and @term.has_article { return conjunction + "لل" + @term.topic.word }
+  conjunction + (@preposition?.letter else "") + @term.word()
+}
+
+// Of the words that a search here can name, those that a story has if it has this.
+fn Mention.words(self) -> List<Text> {
+  if @term.has_article { return [@term.word(), @term.topic.word] }
+  is_bare = @conjunction is none and @preposition is none
+  if is_bare or @term.topic != :heat { [@term.word()] } else { [] }
+}
+
+fn Term.alone(self) -> Mention { Mention { conjunction: none, preposition: none, term: self } }
+
+fn present<T: Copy>(items: [T?]) -> List<T> { items.filter_map(item => item) }
 
 // Returns the stories' words, the searches, and the text of the feed.
 fn World.contents(self) -> (List<List<Text>>, List<Saved>, Text) {
@@ -35,14 +63,16 @@ fn World.contents(self) -> (List<List<Text>>, List<Saved>, Text) {
   for line in @lines {
     match line {
       :story(a, b, c) => {
-        words = words_of([a, b, c])
-        text.add("story: {words.join(" ")}\n")
-        stories.push(words)
+        mentions = present<Mention>([a, b, c])
+        text.add("story: {mentions.map(mention => mention.written()).join(" ")}\n")
+        stories.push(mentions.flat_map(mention => mention.words()))
       }
       :search(a, b, c, unwanted) => {
         name = "reader{searches.size}"
-        required = words_of([a, b, c])
-        excluded = words_of([unwanted]).filter(word => not required.has(word))
+        terms = present<Term>([a, b, c])
+        required = Set.of(terms.map(term => term.word())).keys()
+        given = terms.flat_map(term => term.alone().words())
+        excluded = present<Term>([unwanted]).map(term => term.word()).filter(w => not given.has(w))
         text.add("search {name}: {(required + excluded.map(word => "-{word}")).join(" ")}\n")
         searches.push(Saved { name, required, excluded, saved_after: stories.size })
       }
@@ -105,12 +135,9 @@ fn rarest(search: Saved, recent: [List<Text>]) -> CountedWord {
 // Generated lists are short, so this makes a long feed, in which the main topic keeps changing.
 pub fn busy_world(seed: Int) -> World {
   var rng = random.new(seed), lines = List<Line>(), breaking = Topic.port
-  for _ in 0..150 {
+  for _ in 0..200 {
     if rng.below(12) == 0 { breaking = any_topic(edit rng) }
-    (a, b, c) = (any_topic(edit rng), maybe_topic(edit rng), maybe_topic(edit rng))
-    lines.push(
-      if rng.below(8) == 0 { :search(a, any_topic(edit rng), b, c) } else { :story(breaking, b, c) }
-    )
+    lines.push(if rng.below(8) == 0 { any_search(edit rng) } else { any_story(breaking, edit rng) })
   }
 
   World { lines, servers: 2 + rng.below(4), window: 2 + rng.below(4), hot: 1 + rng.below(3) }
@@ -118,6 +145,30 @@ pub fn busy_world(seed: Int) -> World {
 
 fn any_topic(edit rng: random.Rng) -> Topic { Topic.all[rng.below(Topic.all.size)] }
 
-fn maybe_topic(edit rng: random.Rng) -> Topic? {
-  if rng.below(2) == 0 { any_topic(edit rng) } else { none }
+fn any_search(edit rng: random.Rng) -> Line {
+  (a, b, c, d) = (any_term(edit rng), any_term(edit rng), any_term(edit rng), any_term(edit rng))
+  :search(a, b, maybe(c, edit rng), maybe(d, edit rng))
+}
+
+fn any_term(edit rng: random.Rng) -> Term {
+  Term { topic: any_topic(edit rng), has_article: rng.below(4) == 0 }
+}
+
+fn any_story(breaking: Topic, edit rng: random.Rng) -> Line {
+  a = any_mention(breaking, edit rng)
+  b = any_mention(any_topic(edit rng), edit rng)
+  c = any_mention(any_topic(edit rng), edit rng)
+  :story(a, maybe(b, edit rng), maybe(c, edit rng))
+}
+
+fn any_mention(topic: Topic, edit rng: random.Rng) -> Mention {
+  Mention {
+    conjunction: maybe(Conjunction.all[rng.below(Conjunction.all.size)], edit rng),
+    preposition: maybe(Preposition.all[rng.below(Preposition.all.size)], edit rng),
+    term: Term { topic, has_article: rng.below(2) == 0 },
+  }
+}
+
+fn maybe<T>(take value: T, edit rng: random.Rng) -> T? {
+  if rng.below(2) == 0 { value } else { none }
 }
