@@ -5,6 +5,7 @@
 //     story: Port workers vote to strike
 import unicode
 import ./news { Item, Search, Story, StoryNumber, is_numbered }
+import ./prefixes
 import ./words { Word }
 
 pub type Feed {
@@ -21,6 +22,13 @@ pub type Feed {
   claim every name: Text { search_count(@items, name) == Int(@searches.has(name)) }
   claim every i, item in @items {
     is_listed(item, story_count(@items[..i]), @stories, @searches)
+  }
+
+  // A story has just the words of its headline, as they're written and behind their prefixes.
+  claim every story in @stories {
+    if words.split(story.headline) returns written {
+      every word: Word { story.words.has(word) == prefixes.any_gives(written, word) }
+    }
   }
 
 pub spec fn story_count(items: [Item]) -> Int { items.count(item => item is :story(_)) }
