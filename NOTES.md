@@ -1,22 +1,21 @@
 # Notes
 
 ## Open questions
-- **Should a word match its other forms?** The spec doesn't say, so only whole words match: "port" doesn't find "ports", and "ميناء" doesn't find "الميناء". Arabic readers will notice this most, since the article and some prepositions join the word, even an English one, as in "لـGoogle". It goes for exclusions too: `-كرة` lets "الكرة" through. Stripping prefixes would find more stories, and some wrong ones.
 - **What is a "combination" of words?** Here it's one or more words that a story must have, and any number that it must not have. There is no "or", since a search needs a required word to be filed under. `storm OR port` requires all three words, with no warning.
 - **How large a run has to be quick?** The spec gives no sizes, and README.md has the times. Snapshots would shorten a replay after a crash, and an index would shorten the final check, but that check is kept plain so that it can be trusted.
 
 ## Rules that must always hold
-1. No story is missed. Once messages settle, my search has matched every story that a single server would have found.
+1. No story is missed. Once messages settle, my search has matched every later story that has its words, bare or behind the prefixes in README.md, and none of its excluded words.
 2. I'm never told of a story that doesn't match my search, or of the same story twice.
 3. My search is only ever filed under a word that it requires.
-4. My search only moves to a word with a lower recent count, with both words counted at the story where it moves.
+4. My search only moves to a word with a lower recent count, with both words counted at the story where it moves, and with prefixed forms counted.
 5. Crashes, and lost, repeated or late messages, can delay my matches but never change them.
 
 ## Other rules
 - A word is a run of letters and digits, so any apostrophe or emoji ends one, as do the signs ﷺ and ﷻ.
 - Case, accents, Arabic vowel marks, hamza on a letter and tatweel are ignored. ى and the Persian ی are the same as ي, ک as ك, ة as ه, ٢ as 2, ø as o, and æ as ae.
 - A line ends at LF or CR LF. A CR alone counts as a space, so a file with only those is one line.
-- A word counts once for each story that has it, however often the story repeats it.
+- A word counts once for each story that has it, however often the story repeats it, and in however many forms.
 - A search's name has no spaces or colons, and no two searches share one.
 - Each term of a search is one word, with no punctuation or symbol but a plain `-` before it. So `covid-19` (write `covid 19`), `storm,`, `port*` and `–football` with an en dash are refused, as is a term that starts with a tatweel.
 - A search that requires no word, or both requires and excludes one, is refused. One bad line refuses the whole feed.

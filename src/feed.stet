@@ -86,7 +86,8 @@ fn Feed.add_line(edit self, bytes: [u8]) {
 
 fn Feed.add_story(edit self, headline: Str) {
   number = StoryNumber(@stories.size + 1)
-  story = Frozen.of(Story { number, headline, words: Set.of(words.split(headline)) })
+  story_words = prefixes.words_given_by(words.split(headline))
+  story = Frozen.of(Story { number, headline, words: story_words })
   @stories.push(story)
   @items.push(:story(story))
 }

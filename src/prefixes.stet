@@ -25,3 +25,54 @@ spec fn is_joined(whole: [u8], conjunction: [u8], word: Word) -> Bool {
   (word.char_count() >= 3 and (no_article or own_article))
     or (word.char_count() >= 2 and added_article)
 }
+
+// Returns the words of a story in which these are written.
+pub fn words_given_by(written: [Word]) -> Set<Word> {
+  claim every word: Word { result.has(word) == any_gives(written, word) }
+
+  // No word is lost, and English text gains none.
+  claim every word in written { result.has(word) }
+  claim if written.all(word => word.is_ascii()) {
+    every word in result { written.has(word) }
+  }
+
+  var found = Set<Word>()
+  for whole in written { add_forms(whole, edit found) }
+  found
+}
+
+fn add_forms(whole: Word, edit found: Set<Word>) {
+  claim every word: Word {
+    found.has(word) == ((old found).has(word) or gives(whole, word))
+  }
+
+  found.add(whole)
+  add_after_conjunction(whole, edit found)
+  rest = whole.strip_prefix("و") else whole.strip_prefix("ف")
+  if rest is some(left) { add_after_conjunction(left, edit found) }
+}
+
+// `text` is what's left once the conjunction has been taken off or skipped.
+fn add_after_conjunction(text: Str, edit found: Set<Word>) {
+  claim every word: Word {
+    found.has(word) == ((old found).has(word) or is_joined(text, "", word))
+  }
+
+  add_after_preposition(text, edit found)
+  rest = text.strip_prefix("ب") else text.strip_prefix("ك") else text.strip_prefix("ل")
+  if rest is some(left) { add_after_preposition(left, edit found) }
+  if text.strip_prefix("لل") is some(bare) { add_after_preposition("ال" + bare, edit found) }
+}
+
+// `text` is what's left once the preposition has been taken off or skipped too.
+fn add_after_preposition(text: Str, edit found: Set<Word>) {
+  claim every word: Word {
+    found.has(word)
+      == ((old found).has(word)
+        or (word.char_count() >= 3 and text == word)
+        or (word.char_count() >= 2 and text == "ال" + word))
+  }
+
+  if text.char_count() >= 3 { found.add(text) }
+  if text.strip_prefix("ال") is some(bare) and bare.char_count() >= 2 { found.add(bare) }
+}

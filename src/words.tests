@@ -80,7 +80,7 @@ test "Arabic letters that stand in for each other are the same" {
 
 test "digits are the same in either script" { expect split("٢٠٢٧") == ["2027"] }
 
-test "words match whole" {
+test "splitting takes no prefix or ending off a word" {
   expect split("ports") != split("port")
   expect split("الميناء") != split("ميناء")
 }
