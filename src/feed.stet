@@ -31,6 +31,11 @@ pub type Feed {
     }
   }
 
+  // No search excludes a story for having one of its required words, just as the reader typed it.
+  claim every _, search in @searches {
+    every word in search.excluded { not prefixes.any_gives(search.required, word) }
+  }
+
 pub spec fn story_count(items: [Item]) -> Int { items.count(item => item is :story(_)) }
 
 pub spec fn search_count(items: [Item], name: Text) -> Int {
@@ -106,7 +111,7 @@ fn Feed.add_search(edit self, name: Str, text: Str) {
   }
 
   if required.is_empty() { fail Problem.none_required }
-  if required.has_any(excluded) { fail Problem.contradiction }
+  if prefixes.words_given_by(required.keys()).has_any(excluded) { fail Problem.contradiction }
   search = Frozen.of(Search {
     name,
     required: required.keys(),

@@ -53,6 +53,16 @@ test "a line that's wrong is refused" {
   expect problem_with("search a: snow -Snow") == :contradiction
 }
 
+test "a search contradicts itself if a required word gives an excluded one" {
+  refused = each("الميناء -ميناء", "-مِيناء rain والميناء", "للميناء -الميناء", "بطاقة -طاقة")
+  expect problem_with("search a: {refused}") == :contradiction
+}
+
+test "but not if it's the other way round, or they only give the same word" {
+  allowed = each("ميناء -الميناء", "بميناء -الميناء", "البطاقة -طاقة", "فسد -سد", "الميناء ميناء")
+  expect problem_with("search a: {allowed}") is none
+}
+
 test "a term that looks excluded is never required" {
   term = each("\u{2013}snow", "\u{2212}snow", "\u{640}ثلج", "ثلج-", `"-snow"`, "!snow")
   expect problem_with("search a: rain {term}") is not none

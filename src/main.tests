@@ -335,6 +335,20 @@ test "a feed that's missing or wrong exits with 2" with scenarios {
   })
 }
 
+fn expect_refusal(lines: [Str], message: Str) {
+  with_tool(() => {
+    expect run_command("", input: lines.join("\n"))
+      == CommandResult { exit_code: 2, stderr: "refile: {message}\n" }
+  })
+}
+
+test "a search that excludes what's behind its own prefix exits with 2" with scenarios {
+  expect_refusal(
+    ["search amal: ميناء -الميناء", "search omar: الميناء -ميناء", "story: ميناء جديد"],
+    "line 2: a search can't both require and exclude a word",
+  )
+}
+
 test "the window and the hot count decide what moves" with scenarios {
   with_tool(() => {
     expect run_command("rain.txt --hot 6").stdout.contains("Moves\n  none\n")
