@@ -349,6 +349,24 @@ test "a search that excludes what's behind its own prefix exits with 2" with sce
   )
 }
 
+test "so does one with a joining word, and the message says how searches work" with scenarios {
+  message =
+    "OR, AND, NOT, أو and و can't be used: a search needs all of its words, and - excludes one"
+  expect_refusal(["search amal: storm OR flood", "story: Storm shuts port"], "line 1: {message}")
+  expect_refusal(
+    [
+      "story: Storm will not stop football",
+      "search amal: war and peace",
+      "search omar: storm NOT football",
+    ],
+    "line 3: {message}",
+  )
+  expect_refusal(
+    ["search amal: عاصفة", "search omar: عاصفة أو سيول", "story: عاصفة في بيروت"],
+    "line 2: {message}",
+  )
+}
+
 test "the window and the hot count decide what moves" with scenarios {
   with_tool(() => {
     expect run_command("rain.txt --hot 6").stdout.contains("Moves\n  none\n")
