@@ -81,6 +81,58 @@ test "the only punctuation or symbol that a term can have is a - before it" {
   }
 }
 
+// Searches that have `term` in each place, required or excluded, and among direction marks.
+fn searches_with(term: Str) -> List<Text> {
+  [term, "-{term}", "\u{200f}-\u{200f}{term}\u{200f}"].flat_map(typed => {
+    ["search a: {typed} rain", "search a: rain {typed} snow", "search a: rain {typed}"]
+  })
+}
+
+fn in_every_case(word: Str) -> List<Text> {
+  if word.is_empty() { return [""] }
+  first = word[..1]
+  in_every_case(word[1..]).flat_map(rest => [first + rest, first.upper_ascii() + rest])
+}
+
+test "an English joining word is refused in capitals, and is a word in any other case" {
+  word = each("or", "and", "not")
+  for term in in_every_case(word) {
+    for line in searches_with(term) {
+      expect (problem_with(line) is none) == (term != word.upper_ascii())
+    }
+  }
+}
+
+// Each character that counts as the same as the Arabic `letter`, alone and with marks.
+fn spellings_of(letter: Str) -> List<Text> {
+  var found = List<Text>()
+  for code in 0..0x2_0000 {
+    if Char.of(u32(code)) is some(c) and words.only_word("{c}") is some(word) and word == letter {
+      found.extend(["{c}", "{c}\u{64e}\u{654}\u{640}"])
+    }
+  }
+
+  found
+}
+
+test "an Arabic joining word is refused in every spelling" {
+  (alefs, waws) = (spellings_of("ا"), spellings_of("و"))
+  expect alefs.has("أ") and waws.has("ؤ")
+  for term in waws + alefs.flat_map(alef => waws.map(waw => alef + waw)) {
+    for line in searches_with(term) { expect problem_with(line) is not none }
+  }
+}
+
+test "a word that only resembles a joining word is a word" {
+  term = each("ORE", "NOTE", "BAND", "NOR", "ÓR", "أول", "وزير", "أوروبا", "واو", "هو", "ف")
+  for line in searches_with(term) { expect problem_with(line) is none }
+}
+
+test "a joining word can be a search's name, or in a story" {
+  feed = parse("search OR: not guilty\nstory: GUILTY OR NOT أو و")
+  expect feed.searches["OR"].matches(feed.stories[0])
+}
+
 test "a damaged feed is read or refused" (position: u16, new_byte: u8?) {
   var input = copy "# Monday\nsearch amal: مطر -snow\nstory: مطر today\n".bytes
   index = Int(position) % input.size
