@@ -1,7 +1,6 @@
 # Notes
 
 ## Open questions
-- **What is a "combination" of words?** Here it's one or more words that a story must have, and any number that it must not have. There is no "or", since a search needs a required word to be filed under. `storm OR port` requires all three words, with no warning.
 - **How large a run has to be quick?** The spec gives no sizes, and README.md has the times. Snapshots would shorten a replay after a crash, and an index would shorten the final check, but that check is kept plain so that it can be trusted.
 
 ## Rules that must always hold

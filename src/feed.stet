@@ -57,11 +57,15 @@ pub spec fn is_listed(
   }
 }
 
+const joining_word_message =
+  "OR, AND, NOT, أو and و can't be used: a search needs all of its words, and - excludes one"
+
 pub table Problem | message: Str {
   not_utf8        | "the line isn't UTF-8"
   unknown_line    | "expected `story: HEADLINE` or `search NAME: WORDS`"
   repeated_name   | "an earlier search has this name"
   not_one_word    | "a term is one word, with no punctuation or symbol but a plain - before it"
+  joining_word    | joining_word_message
   none_required   | "a search must require at least one word"
   contradiction   | "a search can't both require and exclude a word"
 }
@@ -101,7 +105,9 @@ fn Feed.add_search(edit self, name: Str, text: Str) {
   if @searches.has(name) { fail Problem.repeated_name }
   var required = Set<Word>(), excluded = Set<Word>()
   for term in terms(text) {
-    word = words.only_word(trim(term.trim_prefix("-"))) else fail Problem.not_one_word
+    typed = trim(term.trim_prefix("-"))
+    word = words.only_word(typed) else fail Problem.not_one_word
+    if is_joining_word(typed, word) { fail Problem.joining_word }
     if term.starts_with("-") {
       excluded.add(word)
     } else {
@@ -121,6 +127,12 @@ fn Feed.add_search(edit self, name: Str, text: Str) {
 
   @searches[name] = search
   @items.push(:search(search))
+}
+
+// A reader who types one of these means to combine words, and not to find this one. Capitals tell
+// the English ones from ordinary words, as in `not guilty`.
+fn is_joining_word(typed: Str, standard: Word) -> Bool {
+  typed is "OR" | "AND" | "NOT" or standard is "او" | "و"
 }
 
 fn terms(text: Str) -> List<Str> {
