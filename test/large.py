@@ -1,6 +1,7 @@
 #!/usr/bin/env python3
 # Runs the built program, $PROGRAM, on a long feed with breaking news, and checks what it prints
-# against matches and counts that are worked out here. `large.py STORIES SEARCHES` changes the size.
+# against matches and counts that are worked out here, from its words before they get any prefixes.
+# `large.py STORIES SEARCHES` changes the size.
 import bisect
 import collections
 import itertools
@@ -14,6 +15,7 @@ STORIES, SEARCHES = map(int, sys.argv[1:]) if sys.argv[1:] else (20_000, 2_000)
 WINDOW = 200
 WORDS = [f"word{n}" if n % 2 else f"خبر{n}" for n in range(3_000)]
 WEIGHTS = list(itertools.accumulate(1 / (rank + 5) for rank in range(len(WORDS))))
+PREFIXES = [a + b for a in ["", "و", "ف"] for b in ["", "ب", "ك", "لـ", "ال", "بال", "كال", "لل"]]
 
 rng = random.Random(1)
 stories_with = collections.defaultdict(list)
@@ -30,7 +32,8 @@ def write_feed(feed):
         if number % 500 == 1:
             breaking = rng.choice(WORDS[50:100])
         words = rng.choices(WORDS, cum_weights=WEIGHTS, k=10) + [breaking]
-        feed.write(f"story: {' '.join(words)}\n")
+        written = [rng.choice(PREFIXES) + word if rng.random() < 0.5 else word for word in words]
+        feed.write(f"story: {' '.join(written)}\n")
         for word in set(words):
             stories_with[word].append(number)
 
