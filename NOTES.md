@@ -1,7 +1,7 @@
 # Notes
 
 ## Open questions
-- **How large a run has to be quick?** The spec gives no sizes, and README.md has the times. Snapshots would shorten a replay after a crash, and an index would shorten the final check, but that check is kept plain so that it can be trusted.
+None.
 
 ## Rules that must always hold
 1. No story is missed. Once messages settle, my search has matched every later story that has its words, bare or behind the prefixes in README.md, and none of its excluded words.
