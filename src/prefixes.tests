@@ -16,6 +16,7 @@ test "two lams are also a lam and the article" {
   expect_also("وللميناء", "للميناء لميناء الميناء ميناء")
   expect_also("للسد", "لسد السد سد")
   expect_also("للاعب", "لاعب الاعب اعب")
+  expect_also("للجنة", "لجنة الجنة جنة")
   expect_also("بللميناء", "للميناء")
 }
 
