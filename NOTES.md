@@ -4,10 +4,10 @@
 None.
 
 ## Rules that must always hold
-1. No story is missed. Once messages settle, my search has matched every later story that has its words, bare or behind the prefixes in README.md, and none of its excluded words.
-2. I'm never told of a story that doesn't match my search, or of the same story twice.
-3. My search is only ever filed under a word that it requires.
-4. My search only moves to a word with a lower recent count, with both words counted at the story where it moves, and with prefixed forms counted.
+1. No story is missed. Once messages settle, my search has matched every later story that fits what I typed: one that has all the words of some alternative, bare or behind the prefixes in README.md, and no excluded word.
+2. I'm never told of a story that doesn't match my search, or of the same story twice, however many of my alternatives it has, and wherever they're filed or moving.
+3. Each alternative of my search is only ever filed under a word that it requires.
+4. Each alternative only moves to a word with a lower recent count, with both words counted at the story where it moves, and with prefixed forms counted.
 5. Crashes, and lost, repeated or late messages, can delay my matches but never change them.
 
 ## Other rules
@@ -16,13 +16,17 @@ None.
 - A line ends at LF or CR LF. A CR alone counts as a space, so a file with only those is one line.
 - A word counts once for each story that has it, however often the story repeats it, and in however many forms.
 - A search's name has no spaces or colons, and no two searches share one.
-- Each term of a search is one word, with no punctuation or symbol but a plain `-` before it. So `covid-19` (write `covid 19`), `storm,`, `port*` and `–football` with an en dash are refused, as is a term that starts with a tatweel.
-- A search that requires no word, or both requires and excludes one, is refused. One bad line refuses the whole feed.
-- A new search is filed under its rarest required word at the story that it was saved after. That isn't listed as a move.
-- Of equally rare words, a search keeps the one that it's under, and otherwise takes the first that it names.
-- A search is reviewed at a story that has its word, if that word is hot, and either its count has doubled since the search's last review or a whole window has passed. A search with one required word never moves.
-- A comparison is one search tested against one story. Those that are repeated in a replay after a crash aren't counted again.
+- Each term of a search is one word, with no punctuation or symbol but a plain `-` before it, or round brackets that it's inside. So `covid-19` (write `covid 19`), `storm,`, `port*`, `port(s)` and `–football` with an en dash are refused, as is a term that starts with a tatweel.
+- The outer side of a bracket needs a space, even next to another bracket or `OR`, so `(a OR b)(c OR d)` is refused.
+- A search is refused if an alternative or a choice requires no word, or if any alternative requires a word that the search excludes. One bad line refuses the whole feed.
+- A word that's repeated within an alternative counts once, in its first place. Repeated alternatives are kept, and count towards the limit of 64.
+- The report spells a word as it was first typed, in the feed's order, by a search that requires it.
+- Each alternative of a new search is filed under its rarest required word at the story that the search was saved after. That isn't listed as a move.
+- Of equally rare words, an alternative keeps the one that it's under, and otherwise takes the first that it names.
+- An alternative is reviewed on its own, at a story that has its word, if that word is hot, and either its count has doubled since its last review or a whole window has passed. An alternative with one required word never moves.
+- Moves are listed by story, then by the search's name, then by the alternative's number.
+- A comparison is one alternative tested against one story, in the two baselines too. Work that only avoids a repeated match isn't counted, and nor is a replay after a crash.
 - The desk can crash too. A crash may lose the inputs that weren't synced yet, but never a synced one, and every node comes back.
 - The network stops losing packets 100 round trips after the feed is due to end, so that even `--loss 100` settles.
-- The same feed and options always give the same report.
+- The same feed and options always give the same report. With `--brief`, it's also the same whatever the faults.
 - `--servers`, `--delay` and `--crashes` go up to 65,535.
