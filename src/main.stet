@@ -23,6 +23,7 @@ data Options {
   delay: Delay = 5,          // the most ticks that a packet takes
   crashes: u16 = 3,          // how many times a server or the desk crashes
   seed: Int = 1,             // chooses the faults
+  brief: Bool = false,       // leave the crashes and packets out of the report
 }
 
 Options is cli.Cli { file as "FEED" }
@@ -41,12 +42,12 @@ fn report_error(exit_code: u8, message: Str) -> u8 {
 }
 
 // Checks a run against a single server, prints its report, and returns the exit code.
-fn conclude(news: Feed, run: Run) -> u8 {
+fn conclude(news: Feed, run: Run, is_brief: Bool) -> u8 {
   claim result == 3 or result == if audit.is_all_right(news, run.outcome) { 0 } else { 1 }
   claim (result == 3) == (io.with_stdout failed _)
 
   differences = audit.differences(news, run.outcome)
-  io.with_stdout(add => add(report.render(news, run, differences))) catch e {
+  io.with_stdout(add => add(report.render(news, run, differences, is_brief))) catch e {
     return report_error(3, "the output is incomplete: {e.text()}")
   }
 
@@ -63,7 +64,7 @@ fn main() -> u8 {
   }
 
   // The report is of that same run, and its verdict is that of the same check.
-  claim before report.render(shown_news, shown_run, differences) {
+  claim before report.render(shown_news, shown_run, differences, _) {
     (last feed.parse(_) returned news and identical(news, shown_news))
       and (last simulation.run(_, _, _) returned run and identical(run, shown_run))
       and differences.is_empty() == audit.is_all_right(shown_news, shown_run.outcome)
@@ -78,5 +79,5 @@ fn main() -> u8 {
     return report_error(2, "line {e.line_number}: {e.problem.message}")
   }
 
-  conclude(news, simulation.run(news.items, options.cluster(), options.faults()))
+  conclude(news, simulation.run(news.items, options.cluster(), options.faults()), options.brief)
 }

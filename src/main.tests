@@ -65,6 +65,17 @@ test "lists the matches, the moves and the comparisons, whatever the faults" wit
   })
 }
 
+test "a brief report lacks only the crashes and packets, so no fault changes it" with scenarios {
+  faults = each("", "--seed 2 --crashes 20", "--loss 100 --duplicates 100 --delay 50")
+  with_tool(() => {
+    sections = run_command("rain.txt").stdout.split_text("\n\n").map(section => copy section)
+    kept = sections.filter(section => section.lines()[0] is not "Crashes" | "Packets")
+    expect kept.size == sections.size - 2
+    expect run_command("rain.txt --brief {faults}")
+      == CommandResult { exit_code: 0, stdout: kept.join("\n\n") }
+  })
+}
+
 fn expect_calm_report(servers: Int, input: Str, stdout: Str) {
   with_tool(() => {
     options = "--servers {servers} --loss 0 --duplicates 0 --delay 1 --crashes 0"
@@ -284,7 +295,7 @@ fn main_that_misses_a_story() -> u8 {
   options = Options { file: none }
   var run = simulation.run(news.items, options.cluster(), options.faults())
   run.outcome.searches["lina"].matches.clear()
-  conclude(news, run)
+  conclude(news, run, is_brief: false)
 }
 
 test "a run that's wrong says so, and exits with 1" with scenarios {

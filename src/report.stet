@@ -9,17 +9,20 @@ import ./outcome { Outcome }
 import ./protocol { CountedWord }
 import ./simulation { Run }
 
-pub fn render(feed: Feed, run: Run, differences: [Difference]) -> Text {
-  sections = [
+// A brief report leaves out all that depends on the faults.
+pub fn render(feed: Feed, run: Run, differences: [Difference], is_brief: Bool = false) -> Text {
+  var sections: List<Text> = [
     stories_section(feed, run.outcome),
     matches_section(feed, run.outcome),
     moves_section(feed, run.outcome),
     comparisons_section(feed, run.outcome),
-    crashes_section(run),
-    packets_section(run),
-    verdict(differences),
   ]
 
+  if not is_brief {
+    sections.append([crashes_section(run), packets_section(run)])
+  }
+
+  sections.push(verdict(differences))
   sections.join("\n")
 }
 
