@@ -1,4 +1,5 @@
 // Checks a run against a single server.
+import ./alternative { AlternativeId }
 import ./feed { Feed }
 import ./news { Search, Story, StoryNumber, matches_between }
 import ./outcome { Outcome }
@@ -6,10 +7,14 @@ import ./single_server
 
 pub data Difference { search: Text, expected: List<StoryNumber> }
 
-// The outcome lists just the stories that a single server finds for the search, once each.
+// No alternative was lost, and the outcome lists just the stories that a single server finds for
+// the whole search, once each.
 pub spec fn is_right(search: Search, stories: [Frozen<Story>], outcome: Outcome) -> Bool {
-  outcome.searches.get(search.name) is some(found)
-    and found.matches == matches_between(search, stories, search.saved_after, Int.max_value())
+  (every index in 0..search.alternatives.size {
+    outcome.first_words.has(AlternativeId { search: search.name, index })
+  })
+    and outcome.matches_of(search.name)
+      == matches_between(search, stories, search.saved_after, Int.max_value())
 }
 
 // The same is true of every search in the feed.
@@ -24,9 +29,17 @@ pub fn differences(feed: Feed, outcome: Outcome) -> List<Difference> {
   var wrong = List<Difference>()
   for _, search in feed.searches {
     expected = single_server.find(search, feed.stories)
-    if outcome.searches.get(search.name) is some(found) and found.matches == expected { continue }
+    if is_filed(search, outcome) and outcome.matches_of(search.name) == expected { continue }
     wrong.push(Difference { search: search.name, expected })
   }
 
   wrong
+}
+
+fn is_filed(search: Search, outcome: Outcome) -> Bool {
+  for index, _ in search.alternatives {
+    if outcome.first_word(search.name, index) is none { return false }
+  }
+
+  true
 }

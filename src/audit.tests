@@ -1,10 +1,9 @@
-import ./outcome { SearchOutcome }
-
 fn differences_from(reported: List<StoryNumber>?) -> List<Difference> {
   news = feed.parse("search amal: rain\nstory: Rain\nstory: Snow\nstory: More rain")
-  var outcome = Outcome { searches: Map(), moves: [], comparisons: [] }
+  var outcome = Outcome {}
   if reported is some(matches) {
-    outcome.searches["amal"] = SearchOutcome { first_word: "rain", matches }
+    outcome.first_words[AlternativeId { search: "amal", index: 0 }] = "rain"
+    outcome.matches["amal"] = matches
   }
 
   differences(news, outcome)

@@ -4,15 +4,17 @@ import ./history { History }
 import ./outcome { Outcome }
 import ./words { Word }
 
-// A single server compares each search with every story after it.
+// A single server compares each alternative with every story after its search.
 pub fn on_single_server(feed: Feed) -> Int {
-  feed.searches.values().sum(search => feed.stories.size - search.saved_after)
+  feed.searches.values().sum(search => {
+    search.alternatives.size * (feed.stories.size - search.saved_after)
+  })
 }
 
-// Each search stays under the word that it was first filed under.
+// Each alternative stays under the word that it was first filed under.
 pub fn without_moves(feed: Feed, outcome: Outcome) -> Int {
   var histories = Map<Word, History>()
-  for _, found in outcome.searches { histories[found.first_word] = History() }
+  for _, word in outcome.first_words { histories[word] = History() }
   for story in feed.stories {
     for word in story.words {
       if edit histories.get(word) is some(history) { history.add(story) }
@@ -20,9 +22,10 @@ pub fn without_moves(feed: Feed, outcome: Outcome) -> Int {
   }
 
   var comparisons = 0
-  for name, found in outcome.searches {
-    history = histories[found.first_word]
-    comparisons += history.stories.size - history.position_after(feed.searches[name].saved_after)
+  for id, word in outcome.first_words {
+    history = histories[word]
+    saved_after = feed.searches[id.search].saved_after
+    comparisons += history.stories.size - history.position_after(saved_after)
   }
 
   comparisons

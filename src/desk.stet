@@ -1,7 +1,8 @@
 // The rules that the news desk follows. It sends out the feed, and collects what the servers
 // report. It doesn't decide where a search is filed, or use that to route a story.
+import ./alternative { Alternative, AlternativeId }
 import ./duties { Duty }
-import ./news { Item, News, Story, StoryNumber, is_numbered }
+import ./news { Item, News, Search, Story, StoryNumber, is_numbered }
 import ./protocol { Cluster, Message, Move, ServerId, ToDesk }
 import ./words { Word }
 
@@ -12,7 +13,7 @@ pub type Desk {
   // Reports are kept as they arrive, by the search's name. A repeated match isn't filtered out,
   // since that would hide a fault in the servers.
   pub readonly matches: Map<Text, List<StoryNumber>> = Map(),
-  pub readonly first_words: Map<Text, Word> = Map(),
+  pub readonly first_words: Map<AlternativeId, Word> = Map(),
   pub readonly moves: List<Move> = [],
 }
 
@@ -30,7 +31,7 @@ pub spec fn Desk.is_next(self, item: Item, news: [Frozen<Story>]) -> Bool {
 pub fn Desk.publish(edit self, item: Item) -> List<Message> {
   claim every message in result { message is :to_server(id, _) and id < @cluster.servers }
 
-  // No server misses a story that has one of its words, and a search goes to just one.
+  // No server misses a story that has one of its words, and each alternative goes to just one.
   claim every news: News, id: ServerId {
     if (old self).is_next(item, news) { @cluster.is_share(id, old @latest, result, @latest, news) }
   }
@@ -54,8 +55,18 @@ pub fn Desk.publish(edit self, item: Item) -> List<Message> {
 
       messages
     }
-    :search(search) => [:to_server(@cluster.home_of(search.required[0]), :new_search(search))]
+    :search(search) => send_alternatives(search, @cluster)
   }
+}
+
+fn send_alternatives(search: Frozen<Search>, cluster: Cluster) -> List<Message> {
+  var messages = List<Message>()
+  for index, required in search.alternatives {
+    alternative = Alternative { search, index }
+    messages.push(:to_server(cluster.home_of(required[0]), :new_alternative(alternative)))
+  }
+
+  messages
 }
 
 proof fn story_is_shared(
@@ -106,7 +117,7 @@ pub spec fn Desk.matches_of(self, search: Text) -> [StoryNumber] {
 pub spec fn Desk.duties_done(self, duty: Duty) -> Int {
   match duty {
     :tell(search, story) => @matches_of(search).count_of(story)
-    :announce(search) => Int(@first_words.has(search))
+    :announce(id) => Int(@first_words.has(id))
     :hold(_) | :answer(_) | :send_latest(_) => 0
   }
 }
@@ -132,7 +143,7 @@ pub fn Desk.handle(edit self, message: ToDesk, edit out: List<Message>) {
     },
   )
   claim every news: News, duty: Duty {
-    if not (message is :filed(search, _) and (old @first_words).has(search)) {
+    if not (message is :filed(id, _) and (old @first_words).has(id)) {
       @duties_done(duty) + duties.of_messages(out, duty, news)
         == (old self).duties_done(duty)
           + duties.of_messages(old out, duty, news)
@@ -142,7 +153,7 @@ pub fn Desk.handle(edit self, message: ToDesk, edit out: List<Message>) {
 
   match message {
     :matched(search, story) => @matches.get_or_insert(search, []).push(story)
-    :filed(search, word) => @first_words[search] = word
+    :filed(id, word) => @first_words[id] = word
     :moved(move) => @moves.push(move)
     :what_is_latest(asker) => out.push(:to_server(asker, :latest_is(@latest)))
   }

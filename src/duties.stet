@@ -1,16 +1,15 @@
 // A way to account for the work that's left, so that claims can say that none is lost or done
 // twice. Each duty is with one message or one node at a time, and handling a message only passes it
 // on.
+import ./alternative { Alternative, AlternativeId, is_reported_by, reports_between }
 import ./filing { Filing }
 import ./lemmas
-import ./news {
-  Item, Search, Story, StoryNumber, is_match, is_numbered, matches_between, stories_with,
-}
+import ./news { Item, Search, Story, StoryNumber, is_match, is_numbered, stories_with }
 import ./protocol { Message, Question, ServerId, ToDesk, ToServer }
 
 pub type Duty =
-  | hold(search: Text)                      // Keep this search.
-  | announce(search: Text)                  // Tell the desk where it was first filed.
+  | hold(AlternativeId)                     // Keep this alternative.
+  | announce(AlternativeId)                 // Tell the desk where it was first filed.
   | tell(search: Text, story: StoryNumber)  // Tell the desk of this match.
   // A server that waits for one of these replies counts as -1, so that they add up to 0.
   | answer(Question)
@@ -23,9 +22,10 @@ pub spec fn Duty.is_reply_to(self, id: Int) -> Bool {
 
 // Each function below says how many times something has the duty.
 
-// Whoever has a search has to tell of each match after the stories that it has been compared with.
-pub spec fn of_search(
-  search: Search,
+// Whoever has an alternative has to tell of each story that it reports, after those that it has
+// been compared with.
+pub spec fn of_alternative(
+  alternative: Alternative,
   compared_through: Int,
   duty: Duty,
   news: [Frozen<Story>],
@@ -33,23 +33,38 @@ pub spec fn of_search(
   claim 0 <= result <= 1
 
   match duty {
-    :hold(name) => Int(name == search.name)
+    :hold(id) => Int(id == alternative.id())
     :tell(name, number) => Int(
-      name == search.name
+      name == alternative.search.name
         and number > compared_through
         and 1 <= number <= news.size
-        and is_match(search, news[number - 1])
+        and is_reported_by(alternative, news[number - 1])
     )
     :announce(_) | :answer(_) | :send_latest(_) => 0
   }
 }
 
 pub spec fn of_filing(filing: Filing, duty: Duty, news: [Frozen<Story>]) -> Int {
-  of_search(filing.search, filing.compared_through, duty, news)
+  of_alternative(filing.alternative, filing.compared_through, duty, news)
 }
 
+pub spec fn of_new_alternative(alternative: Alternative, duty: Duty, news: [Frozen<Story>]) -> Int {
+  of_alternative(alternative, alternative.search.saved_after, duty, news)
+    + Int(duty == :announce(alternative.id()))
+}
+
+// A search brings one duty for each story that matches, however many alternatives that story has.
 pub spec fn of_new_search(search: Search, duty: Duty, news: [Frozen<Story>]) -> Int {
-  of_search(search, search.saved_after, duty, news) + Int(duty == :announce(search.name))
+  match duty {
+    :hold(id) | :announce(id) =>
+      Int(id.search == search.name and id.index < search.alternatives.size)
+    :tell(name, number) => Int(
+      name == search.name
+        and search.saved_after < number <= news.size
+        and is_match(search, news[number - 1])
+    )
+    :answer(_) | :send_latest(_) => 0
+  }
 }
 
 pub spec fn of_item(item: Item, duty: Duty, news: [Frozen<Story>]) -> Int {
@@ -60,13 +75,13 @@ pub spec fn of_item(item: Item, duty: Duty, news: [Frozen<Story>]) -> Int {
 pub spec fn of_request(id: Int, message: ToServer, duty: Duty, news: [Frozen<Story>]) -> Int {
   match message {
     :story(_) => 0
-    :new_search(search) => of_new_search(search, duty, news)
+    :new_alternative(alternative) => of_new_alternative(alternative, duty, news)
     :latest_is(_) => Int(duty is :send_latest(asker) and asker == id)
     :question(question) => Int(duty == :answer(question))
     :answer(answer) => Int(
       duty is :answer(question)
         and question.asker == id
-        and question.search == answer.search
+        and question.alternative == answer.alternative
         and question.word == answer.word
         and question.as_of == answer.as_of
     )
@@ -77,7 +92,7 @@ pub spec fn of_request(id: Int, message: ToServer, duty: Duty, news: [Frozen<Sto
 pub spec fn of_report(message: ToDesk, duty: Duty) -> Int {
   match message {
     :matched(search, story) => Int(duty == :tell(search, story))
-    :filed(search, _) => Int(duty == :announce(search))
+    :filed(id, _) => Int(duty == :announce(id))
     :moved(_) => 0
     :what_is_latest(asker) => Int(duty == :send_latest(asker))
   }
@@ -110,28 +125,35 @@ pub proof fn catching_up(
   duty: Duty,
   news: [Frozen<Story>],
 ) {
+  spec alternative = before.alternative
   spec history = stories_with(before.word, news, heard_through)
   spec (from, to) = (before.compared_through, after.compared_through)
 
-  require is_numbered(news), identical(before.search, after.search), from <= to
+  require is_numbered(news), identical(alternative, after.alternative), from <= to
   require from == to or any story in history { story.number == to }
 
   claim of_filing(before, duty, news)
     == of_filing(after, duty, news)
-      + of_matches(before.search.name, matches_between(before.search, history, from, to), duty)
+      + of_matches(alternative.search.name, reports_between(alternative, history, from, to), duty)
 
   if from < to {
-    lemmas.one_word_is_enough(before.search, before.word, news, heard_through, from, to)
-    matches_are_duties(before.search, from, to, duty, news)
+    lemmas.one_word_is_enough(alternative, before.word, news, heard_through, from, to)
+    matches_are_duties(alternative, from, to, duty, news)
   }
 }
 
-proof fn matches_are_duties(search: Search, from: Int, to: Int, duty: Duty, news: [Frozen<Story>]) {
+proof fn matches_are_duties(
+  alternative: Alternative,
+  from: Int,
+  to: Int,
+  duty: Duty,
+  news: [Frozen<Story>],
+) {
   require is_numbered(news), from <= to
-  claim of_matches(search.name, matches_between(search, news, from, to), duty)
-    == of_search(search, from, duty, news) - of_search(search, to, duty, news)
+  claim of_matches(alternative.search.name, reports_between(alternative, news, from, to), duty)
+    == of_alternative(alternative, from, duty, news) - of_alternative(alternative, to, duty, news)
 
   if news.size > 0 {
-    matches_are_duties(search, from, to, duty, news[..news.size - 1])
+    matches_are_duties(alternative, from, to, duty, news[..news.size - 1])
   }
 }

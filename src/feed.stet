@@ -4,6 +4,7 @@
 //     search amal: port strike -football
 //     story: Port workers vote to strike
 import unicode
+import ./alternative { AlternativeId }
 import ./news { Item, Search, Story, StoryNumber, is_numbered }
 import ./prefixes
 import ./words { Word }
@@ -33,8 +34,14 @@ pub type Feed {
 
   // No search excludes a story for having one of its required words, just as the reader typed it.
   claim every _, search in @searches {
-    every word in search.excluded { not prefixes.any_gives(search.required, word) }
+    every required in search.alternatives {
+      every word in search.excluded { not prefixes.any_gives(required, word) }
+    }
   }
+
+pub spec fn Feed.has_alternative(self, id: AlternativeId) -> Bool {
+  @searches.get(id.search) is some(search) and id.index < search.alternatives.size
+}
 
 pub spec fn story_count(items: [Item]) -> Int { items.count(item => item is :story(_)) }
 
@@ -120,7 +127,7 @@ fn Feed.add_search(edit self, name: Str, text: Str) {
   if prefixes.words_given_by(required.keys()).has_any(excluded) { fail Problem.contradiction }
   search = Frozen.of(Search {
     name,
-    required: required.keys(),
+    alternatives: [required.keys()],
     excluded: excluded.keys(),
     saved_after: @stories.size,
   })

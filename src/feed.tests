@@ -4,7 +4,7 @@ test "stories are numbered, and a search follows those after it" {
   expect feed.stories.map(story => story.number) == [1, 2]
   expect feed.stories[0].headline == "Rain: at last"
   expect feed.searches["amal"].value
-    == Search { name: "amal", required: ["rain"], excluded: ["snow"], saved_after: 1 }
+    == Search { name: "amal", alternatives: [["rain"]], excluded: ["snow"], saved_after: 1 }
 }
 
 test "a search matches a story that has its required words and none of its excluded ones" {
@@ -32,7 +32,7 @@ test "a byte-order mark, CR LF and direction marks are accepted" {
 
 test "a term can have vowel marks, stretching, and a direction mark after its -" {
   search = parse("search a: مَطـــر -\u{200f}ثلج").searches["a"]
-  expect search.required == ["مطر"] and search.excluded == ["ثلج"]
+  expect search.alternatives == [["مطر"]] and search.excluded == ["ثلج"]
 }
 
 fn problem_with(line: [u8]) -> Problem? {

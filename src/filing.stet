@@ -1,9 +1,10 @@
-// A saved search as a server holds it. The filing carries the number of the last story that it has
-// dealt with, and whichever server has it carries on from there. Every match has the word that it's
-// filed under, so that word's stories are the only ones it needs to see.
+// An alternative as a server holds it. The filing carries the number of the last story that it has
+// dealt with, and whichever server has it carries on from there. Every story that it reports has
+// the word that it's filed under, so that word's stories are the only ones it needs to see.
+import ./alternative { Alternative, reports_between }
 import ./history { History, Window }
 import ./lemmas
-import ./news { Search, StoryNumber, matches_between }
+import ./news { StoryNumber }
 import ./words { Word }
 
 pub data Policy {
@@ -14,16 +15,16 @@ pub data Policy {
 pub type HotCount = Int where it >= 1
 
 pub type Filing {
-  pub readonly search: Frozen<Search>,
+  pub readonly alternative: Alternative,
   pub readonly word: Word,
   pub readonly compared_through: StoryNumber,
   // The story at which its words' counts were last compared, and the count of `word` then.
   reviewed_at: StoryNumber,
   reviewed_count: Size = 0,
 }
-  // A search is filed only under a word that it requires.
-  claim @search.required.has(@word)
-  claim @compared_through >= @search.saved_after
+  // An alternative is filed only under a word that it requires.
+  claim @alternative.required().has(@word)
+  claim @compared_through >= @alternative.search.saved_after
 
 pub data Progress {
   matches: List<StoryNumber> = [],
@@ -31,43 +32,46 @@ pub data Progress {
   needs_review: Bool = false,
 }
 
-// A new search starts under its first word, whose server then looks for the rarest.
-pub fn Filing.new(search: Frozen<Search>) -> Filing {
-  claim identical(result.search, search) and result.compared_through == search.saved_after
+// A new alternative starts under its first word, whose server then looks for the rarest.
+pub fn Filing.new(alternative: Alternative) -> Filing {
+  claim identical(result.alternative, alternative)
+  claim result.compared_through == alternative.search.saved_after
 
   Filing {
-    search,
-    word: search.required[0],
-    compared_through: search.saved_after,
-    reviewed_at: search.saved_after,
+    alternative,
+    word: alternative.required()[0],
+    compared_through: alternative.search.saved_after,
+    reviewed_at: alternative.search.saved_after,
   }
 }
 
-// Compares the search with the stories that it hasn't seen in `history`, which is its word's. It
-// stops early, after a story that calls for a review.
+// Compares the alternative with the stories that it hasn't seen in `history`, which is its word's.
+// It stops early, after a story that calls for a review.
 pub fn Filing.catch_up(edit self, history: History, policy: Policy) -> Progress {
-  claim identical(@search, old @search) and @word == old @word
+  claim identical(@alternative, old @alternative) and @word == old @word
   claim @compared_through >= old @compared_through
   claim @compared_through == old @compared_through
     or any story in history.stories { story.number == @compared_through }
   claim result.matches
-    == matches_between(@search, history.stories, old @compared_through, @compared_through)
+    == reports_between(@alternative, history.stories, old @compared_through, @compared_through)
   claim result.needs_review or every story in history.stories { story.number <= @compared_through }
 
   var progress = Progress {}, at = history.position_after(@compared_through)
   spec start = @compared_through
-  proof lemmas.empty_stretch(@search, history.stories, start, start)
+  proof lemmas.empty_stretch(@alternative, history.stories, start, start)
   while at < history.stories.size and not progress.needs_review {
-    invariant identical(@search, old @search) and start <= @compared_through
+    invariant identical(@alternative, old @alternative) and start <= @compared_through
 
     // The matches so far are those of the stories that have been dealt with.
     invariant progress.matches
-      == matches_between(@search, history.stories, start, @compared_through)
+      == reports_between(@alternative, history.stories, start, @compared_through)
 
     story = history.stories[at]
-    proof lemmas.stretch_of_one(@search, history.stories, @compared_through, at)
-    proof lemmas.stretches_join(@search, history.stories, start, @compared_through, story.number)
-    if @search.matches(story) { progress.matches.push(story.number) }
+    proof lemmas.stretch_of_one(@alternative, history.stories, @compared_through, at)
+    proof lemmas.stretches_join(
+      @alternative, history.stories, start, @compared_through, story.number,
+    )
+    if @alternative.reports(story) { progress.matches.push(story.number) }
     progress.comparisons += 1
     @compared_through = story.number
     progress.needs_review = @is_due(history.recent_count(story.number, policy.window), policy)
@@ -77,26 +81,26 @@ pub fn Filing.catch_up(edit self, history: History, policy: Policy) -> Progress 
   progress
 }
 
-// A search under a hot word is reviewed when that word's count has doubled since its last review,
+// A filing under a hot word is reviewed when that word's count has doubled since its last review,
 // or a whole window has passed, in which another of its words may have gone quiet. Reviewing it at
 // every story would cost more than the comparisons that a move saves.
 fn Filing.is_due(self, count: Int, policy: Policy) -> Bool {
-  @search.required.size > 1
+  @alternative.required().size > 1
     and count >= policy.hot
     and (count >= 2 * @reviewed_count or @compared_through - @reviewed_at >= policy.window)
 }
 
-// Ends a review by filing the search under its rarest word. `counts` has the recent count of each
-// required word at story `compared_through`.
+// Ends a review by filing the alternative under its rarest word. `counts` has the recent count of
+// each required word at story `compared_through`.
 pub fn Filing.refile(edit self, counts: Map<Word, Size>) {
-  proved require every word in @search.required { counts.has(word) }
-  claim identical(@search, old @search) and @compared_through == old @compared_through
-  claim every word in @search.required { counts[@word] <= counts[word] }
+  proved require every word in @alternative.required() { counts.has(word) }
+  claim identical(@alternative, old @alternative) and @compared_through == old @compared_through
+  claim every word in @alternative.required() { counts[@word] <= counts[word] }
 
   // It moves only to a word with a lower recent count.
   claim @word == old @word or counts[@word] < counts[old @word]
 
-  rarest = @search.required.min_by(word => counts[word]) else panic("a search requires a word")
+  rarest = @alternative.required().min_by(word => counts[word]) else panic("it requires a word")
   if counts[rarest] < counts[@word] { @word = rarest }
   @reviewed_at = @compared_through
   @reviewed_count = counts[@word]

@@ -3,7 +3,9 @@ import ./news { Story }
 
 const policy = Policy { window: 6, hot: 2 }
 
-fn filing_of(terms: Str) -> Filing { Filing(feed.parse("search amal: {terms}").searches["amal"]) }
+fn filing_of(terms: Str) -> Filing {
+  Filing(Alternative { search: feed.parse("search amal: {terms}").searches["amal"], index: 0 })
+}
 
 fn history_of(headlines: [Str]) -> History {
   var history = History()

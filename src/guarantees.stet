@@ -1,5 +1,6 @@
 // What a reader can rely on, stated over all of the news and not just one word's share of it.
 // Nothing calls these. They're here to be proved.
+import ./alternative { AlternativeId, reports_between }
 import ./audit
 import ./filing { Filing, Policy }
 import ./history { History }
@@ -20,7 +21,13 @@ pub proof fn settled_matches_are_a_single_servers(room: Newsroom) {
     } by {
       expected = matches_between(search, room.feed.stories, search.saved_after, Int.max_value())
       newsroom.told_of(room, search, 0)
-      listed = outcome.searches[search.name].matches
+      prove every index in 0..search.alternatives.size {
+        room.desk.first_words.has(AlternativeId { search: search.name, index })
+      } by {
+        newsroom.is_filed(room, AlternativeId { search: search.name, index })
+      }
+
+      listed = outcome.matches_of(search.name)
       prove every number: StoryNumber { listed.count_of(number) == expected.count_of(number) } by {
         newsroom.told_of(room, search, number)
         permutation_count_of(listed, room.desk.matches_of(search.name), number)
@@ -47,25 +54,28 @@ pub proof fn no_match_is_false_or_repeated(room: Newsroom, name: Text, number: S
   lemmas.numbered_match(search, room.feed.stories, search.saved_after, Int.max_value(), number)
 }
 
-// A search that has been sent out is in exactly one place: on a shelf, under review, or in a
-// message.
-pub proof fn search_is_in_one_place(room: Newsroom, name: Text) {
+// Each alternative of a search that has been sent out is in exactly one place: on a shelf, under
+// review, or in a message.
+pub proof fn alternative_is_in_one_place(room: Newsroom, id: AlternativeId) {
   spec sent_out = room.feed.items[..room.desk.items_published]
-  claim room.servers.sum(server => server.copies_of(name))
-      + (room.from_desk + room.from_servers).count(message => message.carries(name))
-    == Int(any item in sent_out { item is :search(search) and search.name == name })
+  claim room.servers.sum(server => server.copies_of(id))
+      + (room.from_desk + room.from_servers).count(message => message.carries(id))
+    == Int(any item in sent_out {
+      item is :search(search) and search.name == id.search and id.index < search.alternatives.size
+    })
 
-  newsroom.copies_are_duties(room, name)
+  newsroom.copies_are_duties(room, id)
 }
 
-// What a single server would have found for this search, as far as the filing has got.
+// What the alternative should have reported of all the news, as far as the filing has got.
 spec fn found_so_far(filing: Filing, news: [Frozen<Story>]) -> [StoryNumber] {
-  matches_between(filing.search, news, filing.search.saved_after, filing.compared_through)
+  alternative = filing.alternative
+  reports_between(alternative, news, alternative.search.saved_after, filing.compared_through)
 }
 
-// Catching up adds just what a single server would have found next, and unless it stops for a
-// review, leaves nothing out. A new filing has found nothing, and refiling changes neither the
-// search nor `compared_through`, so this holds across any number of moves.
+// Catching up adds just what the alternative should report next, and unless it stops for a review,
+// leaves nothing out. A new filing has found nothing, and refiling changes neither the
+// alternative nor `compared_through`, so this holds across any number of moves.
 pub fn catching_up_misses_nothing(
   before: Filing,
   history: History,
@@ -80,28 +90,29 @@ pub fn catching_up_misses_nothing(
 
   var after = copy before
   progress = after.catch_up(history, policy)
-  spec search = before.search
-  spec (start, cut, end) = (search.saved_after, before.compared_through, after.compared_through)
+  spec alternative = before.alternative
+  spec (start, cut, end) =
+    (alternative.search.saved_after, before.compared_through, after.compared_through)
   proof lemmas.heard_no_further(before.word, news, heard_through)
-  proof lemmas.one_word_is_enough(search, before.word, news, heard_through, cut, end)
-  proof lemmas.stretches_join(search, news, start, cut, end)
-  prove progress.needs_review or matches_between(search, news, end, heard_through) == [] by {
+  proof lemmas.one_word_is_enough(alternative, before.word, news, heard_through, cut, end)
+  proof lemmas.stretches_join(alternative, news, start, cut, end)
+  prove progress.needs_review or reports_between(alternative, news, end, heard_through) == [] by {
     if not progress.needs_review {
-      lemmas.empty_stretch(search, history.stories, end, heard_through)
+      lemmas.empty_stretch(alternative, history.stories, end, heard_through)
     }
 
-    lemmas.one_word_is_enough(search, before.word, news, heard_through, end, heard_through)
+    lemmas.one_word_is_enough(alternative, before.word, news, heard_through, end, heard_through)
   }
 
-  proof lemmas.stretches_join(search, news, start, end, heard_through)
+  proof lemmas.stretches_join(alternative, news, start, end, heard_through)
   proof_only(
     found_so_far(before, news) + progress.matches == found_so_far(after, news)
       and (progress.needs_review
-        or found_so_far(after, news) == matches_between(search, news, start, heard_through)),
+        or found_so_far(after, news) == reports_between(alternative, news, start, heard_through)),
   )
 }
 
-// Those matches have every story that the reader asked for, no other, and none twice.
+// A single server's matches have every story that the reader asked for, no other, and none twice.
 pub proof fn each_match_is_listed_once(
   search: Search,
   news: [Frozen<Story>],

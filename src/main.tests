@@ -294,7 +294,7 @@ fn main_that_misses_a_story() -> u8 {
   news = feed.parse(rain) catch _ { panic("the feed is valid") }
   options = Options { file: none }
   var run = simulation.run(news.items, options.cluster(), options.faults())
-  run.outcome.searches["lina"].matches.clear()
+  run.outcome.matches["lina"].clear()
   conclude(news, run, is_brief: false)
 }
 

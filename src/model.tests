@@ -1,9 +1,10 @@
 // Small generated feeds, and a plain model of what should come of one. The model follows one search
 // at a time, with no messages, and takes nothing from the program but which server has each word.
 import random
+import ./alternative { AlternativeId }
 import ./feed { Feed }
 import ./filing { Policy }
-import ./outcome { Outcome, SearchOutcome }
+import ./outcome { Outcome }
 import ./protocol { Cluster, CountedWord, Move }
 
 // With so few words, searches often match, and words often get hot.
@@ -92,8 +93,9 @@ pub fn World.expected(self) -> Outcome {
   (stories, searches, _) = @contents()
   cluster = @cluster()
   window = cluster.policy.window
-  var expected = Outcome { searches: Map(), moves: [], comparisons: List.filled(@servers, 0) }
+  var expected = Outcome { comparisons: List.filled(@servers, 0) }
   for search in searches {
+    alternative = AlternativeId { search: search.name, index: 0 }
     first = rarest(search, stories[..search.saved_after].last_items(window))
     var filed = copy first, reviewed_at = search.saved_after, matches = List<Size>()
     for number in search.saved_after + 1..=stories.size {
@@ -110,17 +112,18 @@ pub fn World.expected(self) -> Outcome {
       if now.count < 2 * filed.count and number < reviewed_at + window { continue }
       best = rarest(search, recent)
       if best.count < now.count {
-        expected.moves.push(Move { search: search.name, after: number, from: now, to: best })
+        expected.moves.push(Move { alternative, after: number, from: now, to: best })
       }
 
       filed = if best.count < now.count { best } else { now }
       reviewed_at = number
     }
 
-    expected.searches[search.name] = SearchOutcome { first_word: first.word, matches }
+    expected.first_words[alternative] = first.word
+    if not matches.is_empty() { expected.matches[search.name] = matches }
   }
 
-  expected.moves.sort_by(move => (move.after, move.search[..]))
+  expected.moves.sort_by(move => (move.after, move.alternative.search[..]))
   expected
 }
 

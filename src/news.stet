@@ -11,10 +11,12 @@ pub type News = List<Frozen<Story>>
 
 pub data Search {
   name: Text,
-  required: List<Word>,
+  alternatives: List<List<Word>>,  // the words that each one requires
   excluded: List<Word>,
   saved_after: StoryNumber,  // A search only follows the stories that come after this one.
-} where required.size > 0 and has_no_repeats(required)
+}
+  where alternatives.size > 0
+    and every required in alternatives { required.size > 0 and has_no_repeats(required) }
 
 // A review waits for one count of each word, so a repeat would bring an answer too many.
 fn has_no_repeats(words: [Word]) -> Bool {
@@ -26,17 +28,21 @@ fn has_no_repeats(words: [Word]) -> Bool {
 // Several nodes hold the same story or search, and none of them changes it.
 pub type Item = story(Frozen<Story>) | search(Frozen<Search>)
 
-// The story has every word that the search requires, and none that it excludes.
+pub spec fn has_all(story: Story, words: [Word]) -> Bool {
+  every word in words { story.words.has(word) }
+}
+
+// The story has all the words of some alternative, and none that the search excludes.
 pub spec fn is_match(search: Search, story: Story) -> Bool {
-  (every word in search.required { story.words.has(word) })
+  (any required in search.alternatives { has_all(story, required) })
     and (every word in search.excluded { not story.words.has(word) })
 }
 
-// One call of this is one comparison.
 pub fn Search.matches(self, story: Story) -> Bool {
   claim result == is_match(self, story)
 
-  @required.all(word => story.words.has(word)) and not @excluded.any(word => story.words.has(word))
+  @alternatives.any(required => required.all(word => story.words.has(word)))
+    and not @excluded.any(word => story.words.has(word))
 }
 
 // The numbers of the stories that match, of those after `after` and up to `through`.

@@ -4,6 +4,7 @@
 // messages.
 part proofs/newsroom
 
+import ./alternative { AlternativeId }
 import ./desk { Desk }
 import ./duties { Duty }
 import ./feed { Feed, search_count, story_count }

@@ -1,7 +1,9 @@
+import ./alternative { AlternativeId }
 import ./feed
 import ./filing { Policy }
 
 const alone = Cluster { servers: 1, policy: Policy { window: 10, hot: 2 } }
+const amal = AlternativeId { search: "amal", index: 0 }
 
 // Returns a desk that has sent a search and a story that matches, and the packet that holds both.
 fn desk_with_news() -> (Node, Packet) {
@@ -24,7 +26,7 @@ test "a server reports a match, and acknowledges what it was sent" {
   var server = Node.start(:server(0), alone, Journal())
   reply = server.exchange(news)
   expect reply.acknowledged == 2
-  expect reply.batch.messages == [:to_desk(:filed("amal", "rain")), :to_desk(:matched("amal", 1))]
+  expect reply.batch.messages == [:to_desk(:filed(amal, "rain")), :to_desk(:matched("amal", 1))]
 }
 
 test "a server that crashes before its sync does the same when it's sent the news again" {

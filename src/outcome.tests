@@ -1,6 +1,8 @@
 import ./filing { Policy }
 import ./protocol { Cluster, CountedWord, Message, ToDesk }
 
+const amal = AlternativeId { search: "amal", index: 0 }
+
 fn outcome_of(reports: [ToDesk]) -> Outcome {
   var desk = Desk(Cluster { servers: 1, policy: Policy { window: 5, hot: 2 } })
   var out = List<Message>()
@@ -10,18 +12,18 @@ fn outcome_of(reports: [ToDesk]) -> Outcome {
 
 fn move_after(after: StoryNumber) -> Move {
   from = CountedWord { word: "rain", count: 2 }
-  Move { search: "amal", after, from, to: CountedWord { word: "flood", count: 0 } }
+  Move { alternative: amal, after, from, to: CountedWord { word: "flood", count: 0 } }
 }
 
 test "a story that's told twice is listed twice" {
   outcome = outcome_of([
     :matched("amal", 3),
-    :filed("amal", "rain"),
+    :filed(amal, "rain"),
     :matched("amal", 1),
     :matched("amal", 3),
   ])
 
-  expect outcome.searches["amal"].matches == [1, 3, 3]
+  expect outcome.matches["amal"] == [1, 3, 3]
 }
 
 test "so is a move" {

@@ -1,8 +1,9 @@
 // What the news desk and the matching servers say to each other. Their rules assume that the
 // messages from one node to another arrive in order, once each, but after any delay.
 import fnv
+import ./alternative { Alternative, AlternativeId }
 import ./filing { Filing, Policy }
-import ./news { Search, Story, StoryNumber, is_numbered, true_count }
+import ./news { Story, StoryNumber, is_numbered, true_count }
 import ./words { Word }
 
 pub type ServerId = Size
@@ -37,14 +38,14 @@ pub type Message = to_server(ServerId, ToServer) | to_desk(ToDesk)
 
 pub fn Message.is_for(self, id: Int) -> Bool { self is :to_server(to, _) and to == id }
 
-pub spec fn Message.carries(self, name: Text) -> Bool {
-  (self is :to_server(_, :new_search(search)) and search.name == name)
-    or (self is :to_server(_, :handover(filing)) and filing.search.name == name)
+pub spec fn Message.carries(self, id: AlternativeId) -> Bool {
+  (self is :to_server(_, :new_alternative(alternative)) and alternative.id() == id)
+    or (self is :to_server(_, :handover(filing)) and filing.alternative.id() == id)
 }
 
 pub type ToServer =
   | story(Frozen<Story>)
-  | new_search(Frozen<Search>)
+  | new_alternative(Alternative)
   | latest_is(StoryNumber)  // The desk has sent this server its share of the stories up to here.
   | question(Question)
   | answer(Answer)
@@ -52,23 +53,23 @@ pub type ToServer =
 
 pub type ToDesk =
   | matched(search: Text, story: StoryNumber)
-  | filed(search: Text, word: Word)  // where a new search was first filed
+  | filed(AlternativeId, Word)  // where a new alternative was first filed
   | moved(Move)
   | what_is_latest(asker: ServerId)
 
-// Asks for a word's recent count at a story, for the review of a search.
-pub data Question { asker: ServerId, search: Text, word: Word, as_of: StoryNumber }
-pub data Answer { search: Text, word: Word, as_of: StoryNumber, count: Size }
+// Asks for a word's recent count at a story, for the review of an alternative.
+pub data Question { asker: ServerId, alternative: AlternativeId, word: Word, as_of: StoryNumber }
+pub data Answer { alternative: AlternativeId, word: Word, as_of: StoryNumber, count: Size }
 
 // The stories up to `after` were compared under `from`, and later ones are compared under `to`.
-pub data Move { search: Text, after: StoryNumber, from: CountedWord, to: CountedWord }
+pub data Move { alternative: AlternativeId, after: StoryNumber, from: CountedWord, to: CountedWord }
 pub data CountedWord { word: Word, count: Size }
 
 // How far a server has heard once it has the message.
 pub spec fn heard_after(message: ToServer, heard_before: Int) -> Int {
   match message {
     :story(story) => story.number
-    :new_search(search) => search.saved_after
+    :new_alternative(alternative) => alternative.search.saved_after
     :latest_is(number) => number
     :question(_) | :answer(_) | :handover(_) => heard_before
   }
@@ -88,7 +89,7 @@ pub spec fn Cluster.is_in_turn(
       and 1 <= story.number <= news.size
       and identical(story, news[story.number - 1])
       and @is_quiet(id, news, heard, story.number - 1)
-    :new_search(search) => @is_quiet(id, news, heard, search.saved_after)
+    :new_alternative(alternative) => @is_quiet(id, news, heard, alternative.search.saved_after)
     :latest_is(number) => @is_quiet(id, news, heard, number)
     :question(_) | :answer(_) | :handover(_) => false
   }
@@ -142,11 +143,11 @@ pub spec fn Cluster.is_sound_request(
     :question(question) => id == @home_of(question.word) and question.asker < @servers
     :answer(answer) => @is_true_count(answer.count, answer.word, answer.as_of, news)
     :handover(filing) => id == @home_of(filing.word)
-    :story(_) | :new_search(_) | :latest_is(_) => false
+    :story(_) | :new_alternative(_) | :latest_is(_) => false
   }
 }
 
-// The new word has the lower count, with both words counted at the story where the search moves.
+// The new word has the lower count, with both words counted at the story where the move happens.
 pub spec fn Cluster.is_sound_move(self, move: Move, news: [Frozen<Story>]) -> Bool {
   @is_true_count(move.from.count, move.from.word, move.after, news)
     and @is_true_count(move.to.count, move.to.word, move.after, news)

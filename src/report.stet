@@ -29,7 +29,7 @@ pub fn render(feed: Feed, run: Run, differences: [Difference], is_brief: Bool = 
 // A feed doesn't show its stories' numbers, so this explains those that the report uses.
 fn stories_section(feed: Feed, outcome: Outcome) -> Text {
   var mentioned = Set.of(outcome.moves.map(move => move.after))
-  for _, found in outcome.searches { mentioned.extend(found.matches) }
+  for _, found in outcome.matches { mentioned.extend(found) }
   rows = feed.stories
     .filter(story => mentioned.has(story.number))
     .map(story => row(["{story.number}", story.headline]))
@@ -39,8 +39,8 @@ fn stories_section(feed: Feed, outcome: Outcome) -> Text {
 
 fn matches_section(feed: Feed, outcome: Outcome) -> Text {
   rows = feed.searches.filter_map((name, _) => {
-    found = try outcome.searches.get(name)  // The verdict names a search that was lost.
-    row([name, feed.spellings[found.first_word], story_list(found.matches)])
+    first_word = try outcome.first_word(name, 0)  // The verdict names a search that was lost.
+    row([name, feed.spellings[first_word], story_list(outcome.matches_of(name))])
   })
 
   section("Matches", ["search", "first filed under", "stories"], rows)
@@ -50,7 +50,7 @@ fn moves_section(feed: Feed, outcome: Outcome) -> Text {
   rows = outcome.moves.map(move => {
     // Two Arabic words side by side would be shown right to left, as if the move were reversed.
     change = "from {with_count(feed, move.from)} to {with_count(feed, move.to)}"
-    row(["{move.after}", move.search, change])
+    row(["{move.after}", move.alternative.search, change])
   })
 
   section("Moves", ["after story", "search", "word (recent count)"], rows)

@@ -12,7 +12,7 @@ test "the verdict names each search that differs from a single server" {
 
 test "each fault is shown under its own heading" {
   run = Run {
-    outcome: Outcome { searches: Map(), moves: [], comparisons: [] },
+    outcome: Outcome {},
     crashes: [Crash { node: :server(0), at: 2, down_for: 3, inputs_lost: 4, inputs_replayed: 5 }],
     traffic: Traffic { sent: 9, lost: 8, duplicated: 7 },
     settled_at: 6,

@@ -1,17 +1,18 @@
-// The rules that each matching server follows. A search moves in three steps:
+// The rules that each matching server follows. An alternative of a search moves in three steps:
 //
 // 1. Story N makes its word hot. Its server stops comparing it there, and asks the servers of all
 //    its required words for their recent counts at N.
 // 2. Each answers once it has all of its own stories up to N. So they agree on the story that's
 //    counted, however far ahead or behind they are.
-// 3. The search is handed to the rarest word's server, which may be the same one, and catches up
-//    on that word's stories from N + 1.
+// 3. The alternative is handed to the rarest word's server, which may be the same one, and catches
+//    up on that word's stories from N + 1.
 //
-// So a search is always in one place: on a shelf, under review, or in a handover.
+// So an alternative is always in one place: on a shelf, under review, or in a handover.
 //
 // The claims here are about one message. newsroom.stet proves that their conditions always hold.
 part server_specs, proofs/server
 
+import ./alternative { AlternativeId }
 import ./duties { Duty }
 import ./filing { Filing }
 import ./history { History }
@@ -27,12 +28,12 @@ pub type Server {
   pub readonly cluster: Cluster,
   pub readonly heard_through: StoryNumber = 0,  // No story up to this one is still on its way here.
   shelves: Map<Word, Shelf> = Map(),
-  reviews: Map<Text, Review> = Map(),        // by the search's name
+  reviews: Map<AlternativeId, Review> = Map(),
   early_questions: Heap<Question> = Heap(),  // These are about stories after `heard_through`.
   is_asking_desk: Bool = false,
   pub readonly comparisons: Int = 0,
 }
-  // A search sits on the shelf of the word that it's filed under.
+  // An alternative sits on the shelf of the word that it's filed under.
   claim every word, shelf in @shelves {
     every filing in shelf.filings { filing.word == word }
   }
@@ -45,16 +46,16 @@ pub type Server {
   }
 
   // A review ends as soon as it has every count.
-  claim every name, review in @reviews {
-    review.filing.search.name == name
-      and any word in review.filing.search.required { not review.counts.has(word) }
+  claim every id, review in @reviews {
+    review.filing.alternative.id() == id
+      and any word in review.filing.alternative.required() { not review.counts.has(word) }
   }
 
   claim is_heap(@early_questions.items(), is_about_earlier_story)
 
 type Shelf { history: History = History(), filings: List<Filing> = [] }
 type Review { filing: Filing, reason: Reason, counts: Map<Word, Size> = Map() }
-type Reason = new_search | hot_word
+type Reason = new_alternative | hot_word
 
 pub fn Server.new(id: ServerId, cluster: Cluster) -> Server {
   claim every news: News {
@@ -73,7 +74,7 @@ fn Server.is_home_of(self, word: Str) -> Bool { @cluster.home_of(word) == @id }
 // Adds what the server sends in response to `out`.
 pub fn Server.handle(edit self, message: ToServer, edit out: List<Message>) {
   claim @heard_through == heard_after(message, old @heard_through) and @asks_if_behind()
-  claim never uses Filing.refile except [Review.finish]  // So only a review moves a search.
+  claim never uses Filing.refile except [Review.finish]  // So only a review moves a filing.
 
   // It takes on the message's duties, and keeps each or passes it on, once.
   claim every news: News, duty: Duty {
@@ -97,10 +98,10 @@ pub fn Server.handle(edit self, message: ToServer, edit out: List<Message>) {
 
   match message {
     :story(story) => @add_story(story, edit out)
-    :new_search(search) => {
-      @skip_to(search.saved_after)
-      proof review_holds_search(old self, out, search.name)
-      @start_review(Filing(search), :new_search, edit out)
+    :new_alternative(alternative) => {
+      @skip_to(alternative.search.saved_after)
+      proof review_holds_alternative(old self, out, alternative.id())
+      @start_review(Filing(alternative), :new_alternative, edit out)
     }
     :latest_is(number) => {
       @skip_to(number)
@@ -109,7 +110,7 @@ pub fn Server.handle(edit self, message: ToServer, edit out: List<Message>) {
     :question(question) => @early_questions.push(question, is_about_earlier_story)
     :answer(answer) => @add_answer(answer, edit out)
     :handover(filing) => {
-      proof review_holds_search(self, out, filing.search.name)
+      proof review_holds_alternative(self, out, filing.alternative.id())
       @shelve(filing, edit out)
     }
   }
@@ -176,7 +177,7 @@ fn Server.add_story(edit self, story: Frozen<Story>, edit out: List<Message>) {
   }
 }
 
-// Keeps a story under one of its words, and compares it with the searches that are filed there.
+// Keeps a story under one of its words, and compares it with the alternatives that are filed there.
 fn Server.add_to_shelf(edit self, word: Word, story: Frozen<Story>, edit out: List<Message>) {
   claim every news: News, duty: Duty {
     if is_numbered(news)
@@ -208,17 +209,17 @@ fn Server.add_to_shelf(edit self, word: Word, story: Frozen<Story>, edit out: Li
 
     invariant every other: Word { @has_gained(old self, other, story, other == word) }
 
-    // This is the search's only copy, so a review of it won't replace another.
-    proof review_holds_search(self, out, filing.search.name)
+    // This is the alternative's only copy, so a review of it won't replace another.
+    proof review_holds_alternative(self, out, filing.alternative.id())
     prove every news: News {
-      filings_duties(waiting[at..], :hold(filing.search.name), news) >= 1
+      filings_duties(waiting[at..], :hold(filing.alternative.id()), news) >= 1
     }
 
     prove every news: News {
       if is_numbered(news)
           and identical(@stories_of(word), stories_with(word, news, @heard_through))
           and (old self).holds_none_twice(old out, news) {
-        @duties(out, :hold(filing.search.name), news) <= 0
+        @duties(out, :hold(filing.alternative.id()), news) <= 0
       }
     }
 
@@ -226,7 +227,7 @@ fn Server.add_to_shelf(edit self, word: Word, story: Frozen<Story>, edit out: Li
   }
 }
 
-// Brings a search up to date, and leaves it under its word unless that calls for a review.
+// Brings a filing up to date, and leaves it under its word unless that calls for a review.
 fn Server.shelve(edit self, take filing: Filing, edit out: List<Message>) {
   claim every news: News, duty: Duty {
     if is_numbered(news)
@@ -234,7 +235,7 @@ fn Server.shelve(edit self, take filing: Filing, edit out: List<Message>) {
           (old self).stories_of((old filing).word),
           stories_with((old filing).word, news, @heard_through),
         )
-        and not (old @reviews).has((old filing).search.name) {
+        and not (old @reviews).has((old filing).alternative.id()) {
       @duties(out, duty, news)
         == (old self).duties(old out, duty, news) + duties.of_filing(old filing, duty, news)
     }
@@ -255,13 +256,13 @@ fn Server.shelve(edit self, take filing: Filing, edit out: List<Message>) {
         and identical(shelf.history.stories, stories_with(filing.word, news, @heard_through)) {
       duties.of_filing(old filing, duty, news)
         == duties.of_filing(filing, duty, news)
-          + duties.of_matches(filing.search.name, progress.matches, duty)
+          + duties.of_matches(filing.alternative.search.name, progress.matches, duty)
     }
   } by {
     duties.catching_up(old filing, filing, @heard_through, duty, news)
   }
 
-  report_matches(filing.search.name, progress.matches, edit out)
+  report_matches(filing.alternative.search.name, progress.matches, edit out)
   if progress.needs_review {
     @start_review(filing, :hot_word, edit out)
   } else {
@@ -284,11 +285,11 @@ fn report_matches(search: Text, matches: [StoryNumber], edit out: List<Message>)
 
 fn Server.start_review(edit self, take filing: Filing, reason: Reason, edit out: List<Message>) {
   claim every news: News, duty: Duty {
-    if not (old @reviews).has((old filing).search.name) {
+    if not (old @reviews).has((old filing).alternative.id()) {
       @duties(out, duty, news)
         == (old self).duties(old out, duty, news)
           + duties.of_filing(old filing, duty, news)
-          + Int(reason == :new_search and duty == :announce((old filing).search.name))
+          + Int(reason == :new_alternative and duty == :announce((old filing).alternative.id()))
     }
   }
 
@@ -296,24 +297,24 @@ fn Server.start_review(edit self, take filing: Filing, reason: Reason, edit out:
     if (old self).is_sound(old out, news) { @is_sound(out, news) }
   }
 
-  search = copy filing.search.name
-  for at, word in filing.search.required {
+  alternative = filing.alternative.id()
+  for at, word in filing.alternative.required() {
     invariant every news: News, duty: Duty {
       duties.of_messages(out, duty, news)
         == duties.of_messages(old out, duty, news) + Int(
           duty is :answer(asked)
             and asked.asker == @id
-            and asked.search == search
+            and asked.alternative == alternative
             and asked.as_of == filing.compared_through
-            and filing.search.required[..at].has(asked.word)
+            and filing.alternative.required()[..at].has(asked.word)
         )
     }
 
-    question = Question { asker: @id, search, word, as_of: filing.compared_through }
+    question = Question { asker: @id, alternative, word, as_of: filing.compared_through }
     out.push(:to_server(@cluster.home_of(word), :question(question)))
   }
 
-  @reviews[search] = Review { filing, reason }
+  @reviews[alternative] = Review { filing, reason }
 }
 
 fn Server.answer_questions(edit self, edit out: List<Message>) {
@@ -330,7 +331,13 @@ fn Server.answer_questions(edit self, edit out: List<Message>) {
   while @early_questions.peek() is some(first) and first.as_of <= @heard_through {
     question = @early_questions.pop(is_about_earlier_story) else panic("there is a first one")
     count = @recent_count(question.word, question.as_of)
-    answer = Answer { search: question.search, word: question.word, as_of: question.as_of, count }
+    answer = Answer {
+      alternative: question.alternative,
+      word: question.word,
+      as_of: question.as_of,
+      count,
+    }
+
     out.push(:to_server(question.asker, :answer(answer)))
   }
 
@@ -371,56 +378,62 @@ fn Server.add_answer(edit self, answer: Answer, edit out: List<Message>) {
     }
   }
 
-  var review = @reviews.swap_remove(answer.search) else panic("an answer is for an open review")
+  var review =
+    @reviews.swap_remove(answer.alternative) else panic("an answer is for an open review")
   if answer.as_of != review.filing.compared_through {
     panic("an answer is about the review's story")
   }
 
   review.counts[answer.word] = answer.count
-  if review.filing.search.required.all(word => review.counts.has(word)) {
+  if review.filing.alternative.required().all(word => review.counts.has(word)) {
     out.append(review.finish(@cluster))
   } else {
-    @reviews[answer.search] = review
+    @reviews[answer.alternative] = review
   }
 }
 
 // Returns any report for the desk, and then the handover.
 fn Review.finish(take self, cluster: Cluster) -> List<Message> {
-  proved require every word in @filing.search.required { @counts.has(word) }
+  proved require every word in @filing.alternative.required() { @counts.has(word) }
   claim every message in result {
     if message is :to_desk(:moved(move)) { move.to.count < move.from.count }
   }
 
-  // The search goes to one server, that of its word, which takes over where this one stopped.
+  // The alternative goes to one server, that of its word, which takes over where this one stopped.
   claim result.count(message => message is :to_server(_, _)) == 1
   claim result.last() is some(:to_server(id, :handover(handed)))
     and id == cluster.home_of(handed.word)
-    and identical(handed.search, old @filing.search)
+    and identical(handed.alternative, old @filing.alternative)
     and handed.compared_through == old @filing.compared_through
 
-  // The desk is told just where the search went, and no move goes unreported.
+  // The desk is told just where the alternative went, and no move goes unreported.
   claim result.last() is some(:to_server(_, :handover(handed)))
-    and if old @reason == :new_search {
-      result is [:to_desk(:filed(name, word)), _]
-        and name == handed.search.name
+    and if old @reason == :new_alternative {
+      result is [:to_desk(:filed(id, word)), _]
+        and id == handed.alternative.id()
         and word == handed.word
     } else if handed.word == old @filing.word {
       result.size == 1
     } else {
       result is [:to_desk(:moved(move)), _]
-        and (move.search, move.after) == (handed.search.name, handed.compared_through)
+        and (move.alternative, move.after) == (handed.alternative.id(), handed.compared_through)
         and (move.from.word, move.to.word) == (old @filing.word, handed.word)
     }
 
   from = @counted_word()
   @filing.refile(@counts)
   to = @counted_word()
-  search = @filing.search.name
+  alternative = @filing.alternative.id()
   var messages = List<Message>()
   match @reason {
-    :new_search => messages.push(:to_desk(:filed(search, to.word)))
+    :new_alternative => messages.push(:to_desk(:filed(alternative, to.word)))
     :hot_word => if to.word != from.word {
-      messages.push(:to_desk(:moved(Move { search, after: @filing.compared_through, from, to })))
+      messages.push(:to_desk(:moved(Move {
+        alternative,
+        after: @filing.compared_through,
+        from,
+        to,
+      })))
     }
   }
 

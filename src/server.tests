@@ -1,8 +1,10 @@
+import ./alternative { Alternative }
 import ./feed
 import ./filing { Policy }
 
 // With one server, every message for a server is addressed to 0.
 const alone = Cluster { servers: 1, policy: Policy { window: 10, hot: 2 } }
+const amal = AlternativeId { search: "amal", index: 0 }
 
 const strike_news = """
   search amal: port strike
@@ -19,11 +21,11 @@ fn Server.replies(edit self, message: ToServer) -> List<Message> {
 }
 
 fn question_about(word: Str, as_of: StoryNumber) -> Question {
-  Question { asker: 0, search: "amal", word, as_of }
+  Question { asker: 0, alternative: amal, word, as_of }
 }
 
 fn answer_of(word: Str, as_of: StoryNumber, count: Size) -> ToServer {
-  :answer(Answer { search: "amal", word, as_of, count })
+  :answer(Answer { alternative: amal, word, as_of, count })
 }
 
 test "a server that's ahead gives the count at the story that was asked about" {
@@ -51,7 +53,7 @@ test "a server asks the desk again if its reply is older than the question" {
 test "stories that arrive during a move are compared once, under the new word" {
   news = feed.parse(strike_news)
   var server = Server(0, alone)
-  _ = server.replies(:handover(Filing(news.searches["amal"])))
+  _ = server.replies(:handover(Filing(Alternative { search: news.searches["amal"], index: 0 })))
   expect server.replies(:story(news.stories[0])).is_empty()
   expect server.replies(:story(news.stories[1])) == [
     :to_desk(:matched("amal", 2)),
@@ -68,7 +70,7 @@ test "stories that arrive during a move are compared once, under the new word" {
   }
 
   expect move == Move {
-    search: "amal",
+    alternative: amal,
     after: 2,
     from: CountedWord { word: "port", count: 2 },
     to: CountedWord { word: "strike", count: 1 },

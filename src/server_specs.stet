@@ -66,36 +66,38 @@ spec fn filings_duties(filings: [Filing], duty: Duty, news: [Frozen<Story>]) -> 
 
 spec fn Review.duties(self, id: Int, duty: Duty, news: [Frozen<Story>]) -> Int {
   duties.of_filing(@filing, duty, news)
-    + Int(@reason == :new_search and duty == :announce(@filing.search.name))
+    + Int(@reason == :new_alternative and duty == :announce(@filing.alternative.id()))
     - Int(
       duty is :answer(question)
         and question.asker == id
-        and question.search == @filing.search.name
+        and question.alternative == @filing.alternative.id()
         and @awaits(question.word, question.as_of)
     )
 }
 
 spec fn Review.awaits(self, word: Word, as_of: Int) -> Bool {
-  as_of == @filing.compared_through and @filing.search.required.has(word) and not @counts.has(word)
+  as_of == @filing.compared_through
+    and @filing.alternative.required().has(word)
+    and not @counts.has(word)
 }
 
 pub spec fn Server.awaits(self, answer: Answer) -> Bool {
-  @reviews.get(answer.search) is some(review) and review.awaits(answer.word, answer.as_of)
+  @reviews.get(answer.alternative) is some(review) and review.awaits(answer.word, answer.as_of)
 }
 
 spec fn Server.holds_none_twice(self, sent: [Message], news: [Frozen<Story>]) -> Bool {
-  every name: Text { @duties(sent, :hold(name), news) <= 1 }
+  every id: AlternativeId { @duties(sent, :hold(id), news) <= 1 }
 }
 
-// The message isn't a second copy of a search, or a reply that the server isn't waiting for.
+// The message isn't a second copy of an alternative, or a reply that the server isn't waiting for.
 pub spec fn Server.expects(
   self,
   message: ToServer,
   sent: [Message],
   news: [Frozen<Story>],
 ) -> Bool {
-  (every name: Text {
-    @duties(sent, :hold(name), news) + duties.of_request(@id, message, :hold(name), news) <= 1
+  (every id: AlternativeId {
+    @duties(sent, :hold(id), news) + duties.of_request(@id, message, :hold(id), news) <= 1
   })
     and (if message is :answer(answer) { @awaits(answer) })
     and (if message is :latest_is(_) { @is_asking_desk })
@@ -106,7 +108,7 @@ pub spec fn Server.asks_if_behind(self) -> Bool { @has_no_questions() or @is_ask
 
 pub spec fn Server.has_no_questions(self) -> Bool { @early_questions.size == 0 }
 
-pub spec fn Server.copies_of(self, name: Text) -> Int {
-  @shelves.values().sum(shelf => shelf.filings.count(filing => filing.search.name == name))
-    + @reviews.values().count(review => review.filing.search.name == name)
+pub spec fn Server.copies_of(self, id: AlternativeId) -> Int {
+  @shelves.values().sum(shelf => shelf.filings.count(filing => filing.alternative.id() == id))
+    + @reviews.values().count(review => review.filing.alternative.id() == id)
 }

@@ -1,5 +1,5 @@
 // What one server would find by comparing a search with every story. Each run is checked against
-// this, so it stays plain, and shares nothing with the servers but `Search.matches`.
+// this, so it stays plain, and judges a search whole, with none of the servers' code.
 import ./news { Search, Story, StoryNumber, matches_between }
 
 pub fn find(search: Search, stories: [Frozen<Story>]) -> List<StoryNumber> {

@@ -37,8 +37,8 @@ proof fn is_within_total(servers: [Server], id: ServerId, duty: Duty, news: [Fro
 proof fn brought_once(feed: Feed, published: Size, duty: Duty) {
   require published <= feed.items.size
   claim match duty {
-    :hold(name) | :announce(name) => brought(feed, published, duty)
-        == search_count(feed.items[..published], name)
+    :hold(id) | :announce(id) => brought(feed, published, duty)
+        == Int(feed.has_alternative(id)) * search_count(feed.items[..published], id.search)
       and brought(feed, published, duty) <= 1
     :tell(_, _) => true
     :answer(_) | :send_latest(_) => brought(feed, published, duty) == 0
@@ -205,7 +205,7 @@ pub proof fn told_of(room: Newsroom, search: Frozen<Search>, number: StoryNumber
   spec told = room.desk.matches_of(search.name).count_of(number)
   spec found = matches_between(search, news, search.saved_after, Int.max_value()).count_of(number)
   claim told <= found <= 1
-  claim if room.has_settled() { told == found and room.desk.first_words.has(search.name) }
+  claim if room.has_settled() { told == found }
 
   duty = Duty.tell(search.name, number)
   prove found == duties.of_new_search(search, duty, news) by {
@@ -213,32 +213,35 @@ pub proof fn told_of(room: Newsroom, search: Frozen<Search>, number: StoryNumber
   }
 
   brought_by_search(room.feed, room.desk.items_published, search, number)
-  brought_once(room.feed, room.desk.items_published, :announce(search.name))
   prove every held in room.servers { held.duties([], duty, news) >= 0 } by {
     server.duties_are_not_negative(held, duty, news)
   }
 
-  if room.has_settled() {
-    all_is_reported(room, duty)
-    all_is_reported(room, :announce(search.name))
-  }
+  if room.has_settled() { all_is_reported(room, duty) }
 }
 
-pub proof fn copies_are_duties(room: Newsroom, name: Text) {
-  spec copies = search_count(room.feed.items[..room.desk.items_published], name)
-  claim room.servers.sum(held => held.copies_of(name))
-      + (room.from_desk + room.from_servers).count(message => message.carries(name))
+pub proof fn is_filed(room: Newsroom, id: AlternativeId) {
+  require room.has_settled(), room.feed.has_alternative(id)
+  claim room.desk.first_words.has(id)
+
+  brought_once(room.feed, room.desk.items_published, :announce(id))
+  all_is_reported(room, :announce(id))
+}
+
+pub proof fn copies_are_duties(room: Newsroom, id: AlternativeId) {
+  spec sent_out = room.feed.items[..room.desk.items_published]
+  spec copies = if room.feed.has_alternative(id) { search_count(sent_out, id.search) } else { 0 }
+  claim room.servers.sum(held => held.copies_of(id))
+      + (room.from_desk + room.from_servers).count(message => message.carries(id))
     == copies
   claim copies <= 1
 
   news = room.feed.stories
-  brought_once(room.feed, room.desk.items_published, :hold(name))
-  prove every held in room.servers {
-    held.copies_of(name) == held.duties([], :hold(name), news)
-  } by {
-    server.copies_are_duties(held, name, news)
+  brought_once(room.feed, room.desk.items_published, :hold(id))
+  prove every held in room.servers { held.copies_of(id) == held.duties([], :hold(id), news) } by {
+    server.copies_are_duties(held, id, news)
   }
 
-  prove (room.from_desk + room.from_servers).count(message => message.carries(name))
-    == duties.of_messages(room.from_desk + room.from_servers, :hold(name), news)
+  prove (room.from_desk + room.from_servers).count(message => message.carries(id))
+    == duties.of_messages(room.from_desk + room.from_servers, :hold(id), news)
 }

@@ -1,9 +1,9 @@
 // What can be told of a server from its duties.
 part of server
 
-proof fn review_holds_search(server: Server, sent: [Message], name: Text) {
+proof fn review_holds_alternative(server: Server, sent: [Message], id: AlternativeId) {
   claim every news: News {
-    server.duties(sent, :hold(name), news) >= Int(server.reviews.has(name))
+    server.duties(sent, :hold(id), news) >= Int(server.reviews.has(id))
   }
 }
 
@@ -26,7 +26,7 @@ pub proof fn is_expected(server: Server, message: ToServer, news: [Frozen<Story>
   if message is :answer(answer) {
     duty = Duty.answer(Question {
       asker: server.id,
-      search: answer.search,
+      alternative: answer.alternative,
       word: answer.word,
       as_of: answer.as_of,
     })
@@ -64,11 +64,11 @@ pub proof fn owes_no_report(server: Server, duty: Duty, news: [Frozen<Story>]) {
   claim server.duties([], duty, news) == 0
 
   if server.reviews.values().first() is some(review)
-      and review.filing.search.required.first_where(word => not review.counts.has(word))
+      and review.filing.alternative.required().first_where(word => not review.counts.has(word))
         is some(word) {
     question = Question {
       asker: server.id,
-      search: review.filing.search.name,
+      alternative: review.filing.alternative.id(),
       word,
       as_of: review.filing.compared_through,
     }
@@ -84,6 +84,6 @@ pub proof fn owes_no_report(server: Server, duty: Duty, news: [Frozen<Story>]) {
   }
 }
 
-pub proof fn copies_are_duties(server: Server, name: Text, news: [Frozen<Story>]) {
-  claim server.copies_of(name) == server.duties([], :hold(name), news)
+pub proof fn copies_are_duties(server: Server, id: AlternativeId, news: [Frozen<Story>]) {
+  claim server.copies_of(id) == server.duties([], :hold(id), news)
 }
