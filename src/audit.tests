@@ -18,3 +18,21 @@ test "a missed, repeated or false match is noticed, and so is a search that was 
   expect differences_from([1, 2, 3]) == wrong
   expect differences_from(none) == wrong
 }
+
+test "a search is judged whole, and needs every alternative to have been filed" {
+  news = feed.parse("search amal: rain OR snow OR hail\nstory: Rain and snow\nstory: Snow")
+  var outcome = Outcome {}
+  for index, word in ["rain", "snow", "hail"] {
+    outcome.first_words[AlternativeId { search: "amal", index }] = word
+  }
+
+  outcome.matches["amal"] = [1, 2]
+  expect differences(news, outcome).is_empty()
+  match each(0..3) {
+    0 => outcome.matches["amal"] = [1, 1, 2]
+    1 => outcome.matches["amal"] = [1]
+    else => outcome.first_words.retain((id, _) => id.index != 2)
+  }
+
+  expect differences(news, outcome) == [Difference { search: "amal", expected: [1, 2] }]
+}

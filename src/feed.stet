@@ -7,6 +7,7 @@ import unicode
 import ./alternative { AlternativeId }
 import ./news { Item, Search, Story, StoryNumber, is_numbered }
 import ./prefixes
+import ./query
 import ./words { Word }
 
 pub type Feed {
@@ -65,16 +66,19 @@ pub spec fn is_listed(
 }
 
 const joining_word_message =
-  "OR, AND, NOT, أو and و can't be used: a search needs all of its words, and - excludes one"
+  "AND, NOT and و can't be used: words side by side are all required, and - excludes one"
 
-pub table Problem | message: Str {
-  not_utf8        | "the line isn't UTF-8"
-  unknown_line    | "expected `story: HEADLINE` or `search NAME: WORDS`"
-  repeated_name   | "an earlier search has this name"
-  not_one_word    | "a term is one word, with no punctuation or symbol but a plain - before it"
-  joining_word    | joining_word_message
-  none_required   | "a search must require at least one word"
-  contradiction   | "a search can't both require and exclude a word"
+pub table Problem   | message: Str {
+  not_utf8          | "the line isn't UTF-8"
+  unknown_line      | "expected `story: HEADLINE` or `search NAME: WORDS`"
+  repeated_name     | "an earlier search has this name"
+  not_one_word      | "a term is one word, with no punctuation or symbol but a plain - before it"
+  joining_word      | joining_word_message
+  none_required     | "a search must require at least one word"
+  empty_alternative | "each side of OR or أو must require at least one word"
+  misplaced_minus   | "a - can't stand before OR or أو"
+  too_many          | "a search can have at most 64 alternatives"
+  contradiction     | "a search can't both require and exclude a word"
 }
 
 pub data InvalidLine { line_number: Int, problem: Problem }
@@ -110,43 +114,27 @@ fn Feed.add_story(edit self, headline: Str) {
 
 fn Feed.add_search(edit self, name: Str, text: Str) {
   if @searches.has(name) { fail Problem.repeated_name }
-  var required = Set<Word>(), excluded = Set<Word>()
-  for term in terms(text) {
-    typed = trim(term.trim_prefix("-"))
-    word = words.only_word(typed) else fail Problem.not_one_word
-    if is_joining_word(typed, word) { fail Problem.joining_word }
-    if term.starts_with("-") {
-      excluded.add(word)
-    } else {
-      required.add(word)
-      if not @spellings.has(word) { @spellings[word] = term }
-    }
+  typed = query.parse(text)
+  alternatives = typed.alternatives
+  if alternatives.any(required => prefixes.words_given_by(required).has_any(typed.excluded)) {
+    fail Problem.contradiction
   }
 
-  if required.is_empty() { fail Problem.none_required }
-  if prefixes.words_given_by(required.keys()).has_any(excluded) { fail Problem.contradiction }
-  search = Frozen.of(Search {
-    name,
-    alternatives: [required.keys()],
-    excluded: excluded.keys(),
-    saved_after: @stories.size,
-  })
+  for word, spelling in typed.spellings {
+    if not @spellings.has(word) { @spellings[word] = spelling }
+  }
 
+  excluded = typed.excluded.keys()
+  search = Frozen.of(Search { name, alternatives, excluded, saved_after: @stories.size })
   @searches[name] = search
   @items.push(:search(search))
 }
 
-// A reader who types one of these means to combine words, and not to find this one. Capitals tell
-// the English ones from ordinary words, as in `not guilty`.
-fn is_joining_word(typed: Str, standard: Word) -> Bool {
-  typed is "OR" | "AND" | "NOT" or standard is "او" | "و"
-}
-
-fn terms(text: Str) -> List<Str> {
+pub fn terms(text: Str) -> List<Str> {
   unicode.words(text).map(term => trim(term)).filter(term => not term.is_empty())
 }
 
 // Editors put invisible direction marks around Arabic text, and one mustn't hide a term's `-`.
-fn trim(text: Str) -> Str {
+pub fn trim(text: Str) -> Str {
   unicode.trim_where(text, c => c.is_space() or unicode.is_default_ignorable(c))
 }

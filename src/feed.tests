@@ -94,13 +94,32 @@ fn in_every_case(word: Str) -> List<Text> {
   in_every_case(word[1..]).flat_map(rest => [first + rest, first.upper_ascii() + rest])
 }
 
-test "an English joining word is refused in capitals, and is a word in any other case" {
-  word = each("or", "and", "not")
+test "AND and NOT are refused in capitals, and are words in any other case" {
+  word = each("and", "not")
   for term in in_every_case(word) {
     for line in searches_with(term) {
       expect (problem_with(line) is none) == (term != word.upper_ascii())
     }
   }
+}
+
+fn alternatives_in(line: Str) -> List<Text> {
+  parse(line).searches["a"].alternatives.map(required => required.join(" "))
+}
+
+// `term` is allowed only between two alternatives, and with no `-`.
+fn expect_separator(term: Str) {
+  between = "search a: rain {term} snow"
+  expect alternatives_in(between) == ["rain", "snow"]
+  expect alternatives_in("search a: rain \u{200f}{term}\u{200f} snow") == ["rain", "snow"]
+  for line in searches_with(term) { expect (problem_with(line) is none) == (line == between) }
+}
+
+test "OR separates alternatives in capitals, and is a word in any other case" {
+  expect_separator("OR")
+  term = each("or", "Or", "oR")
+  expect alternatives_in("search a: rain {term} snow") == ["rain or snow"]
+  for line in searches_with(term) { expect problem_with(line) is none }
 }
 
 // Each character that counts as the same as the Arabic `letter`, alone and with marks.
@@ -115,11 +134,12 @@ fn spellings_of(letter: Str) -> List<Text> {
   found
 }
 
-test "an Arabic joining word is refused in every spelling" {
+test "و is refused, and أو separates alternatives, in every spelling" {
   (alefs, waws) = (spellings_of("ا"), spellings_of("و"))
   expect alefs.has("أ") and waws.has("ؤ")
-  for term in waws + alefs.flat_map(alef => waws.map(waw => alef + waw)) {
-    for line in searches_with(term) { expect problem_with(line) is not none }
+  for waw in waws {
+    for line in searches_with(waw) { expect problem_with(line) is not none }
+    for alef in alefs { expect_separator(alef + waw) }
   }
 }
 
@@ -131,6 +151,34 @@ test "a word that only resembles a joining word is a word" {
 test "a joining word can be a search's name, or in a story" {
   feed = parse("search OR: not guilty\nstory: GUILTY OR NOT أو و")
   expect feed.searches["OR"].matches(feed.stories[0])
+}
+
+test "a repeated word counts once, in its first place, but a repeated alternative is kept" {
+  expect alternatives_in("search a: port strike Port OR dock أو port strike")
+    == ["port strike", "dock", "port strike"]
+}
+
+test "an excluded word applies to the whole search, wherever it stands" {
+  typed =
+    each("-wine port OR dock", "port -wine OR dock", "port OR -wine dock", "port OR dock -wine")
+  feed = parse("search a: {typed}\nstory: Port\nstory: Dock\nstory: Port wine\nstory: Dock wine")
+  expect feed.stories.map(story => feed.searches["a"].matches(story)) == [true, true, false, false]
+}
+
+test "so it can't contradict a word of any alternative" {
+  typed = each("storm -flood OR flood", "flood OR storm -flood", "storm -كرة OR الكرة نهائي")
+  expect problem_with("search a: {typed}") == :contradiction
+}
+
+test "each alternative has to require a word" {
+  typed = each("storm OR", "OR storm", "a OR أو b", "storm OR -football", "-football OR storm")
+  expect problem_with("search a: {typed}") == :empty_alternative
+  expect problem_with("search a: storm -{each("OR", "أو")} flood") == :misplaced_minus
+}
+
+test "a search can have 64 alternatives, counting repeats, and no more" {
+  expect alternatives_in("search a: storm{" OR storm".repeat(63)}").size == 64
+  expect problem_with("search a: storm{" OR storm".repeat(64)}") == :too_many
 }
 
 test "a damaged feed is read or refused" (position: u16, new_byte: u8?) {

@@ -76,11 +76,14 @@ test "a brief report lacks only the crashes and packets, so no fault changes it"
   })
 }
 
-fn expect_calm_report(servers: Int, input: Str, stdout: Str) {
+fn expect_report(options: Str, input: Str, stdout: Str) {
   with_tool(() => {
-    options = "--servers {servers} --loss 0 --duplicates 0 --delay 1 --crashes 0"
     expect run_command(options, input: input) == CommandResult { exit_code: 0, stdout }
   })
+}
+
+fn expect_calm_report(servers: Int, input: Str, stdout: Str) {
+  expect_report("--servers {servers} --loss 0 --duplicates 0 --delay 1 --crashes 0", input, stdout)
 }
 
 test "a word is found, or excluded, behind its Arabic prefixes" with scenarios {
@@ -289,6 +292,148 @@ test "a word counts once for each story that has it in any form" with scenarios 
   expect_calm_report(3, input, expected)
 }
 
+test "OR separates alternatives" with scenarios {
+  input = """
+    search amal: storm OR flood
+    story: Storm shuts port
+    """
+
+  expected = """
+    Stories that matched or caused a move
+      story  headline
+      1      Storm shuts port
+
+    Matches
+      search  first filed under  stories
+      amal    2 alternatives     1
+
+    Alternatives
+      search   words  first filed
+      amal #1  storm  under storm
+      amal #2  flood  under flood
+
+    Moves
+      none
+
+    Comparisons
+      made by                         count
+      server 1                        0
+      server 2                        0
+      server 3                        1
+      server 4                        0
+      all servers                     1
+      all servers, had nothing moved  1
+      a single server                 2
+
+    Every search matched exactly the stories that a single server finds, once each.
+
+    """
+
+  expect_report("--brief", input, expected)
+}
+
+test "so does أو, and only a search with several has them listed" with scenarios {
+  input = """
+    search amal: عاصفة
+    search omar: عاصفة أو سيول
+    story: عاصفة في بيروت
+    """
+
+  expected = """
+    Stories that matched or caused a move
+      story  headline
+      1      عاصفة في بيروت
+
+    Matches
+      search  first filed under  stories
+      amal    عاصفة              1
+      omar    2 alternatives     1
+
+    Alternatives
+      search   words  first filed
+      omar #1  عاصفة  under عاصفة
+      omar #2  سيول   under سيول
+
+    Moves
+      none
+
+    Comparisons
+      made by                         count
+      server 1                        0
+      server 2                        0
+      server 3                        2
+      server 4                        0
+      all servers                     2
+      all servers, had nothing moved  2
+      a single server                 3
+
+    Every search matched exactly the stories that a single server finds, once each.
+
+    """
+
+  expect_report("--brief", input, expected)
+}
+
+test "alternatives move on their own, and a story that has several is told once" with scenarios {
+  input = """
+    search amal: storm port OR storm airport OR عاصفة مطار
+    story: Storm nears the coast
+    story: Storm keeps boats in port
+    story: Storm shuts port and airport
+    story: Airport and port count the cost of the storm
+    story: العاصفة تغلق المطار | Storm shuts airport
+    story: Port reopens
+    story: عاصفة ثانية تقترب من مطار بيروت
+    """
+
+  expected = """
+    Stories that matched or caused a move
+      story  headline
+      2      Storm keeps boats in port
+      3      Storm shuts port and airport
+      4      Airport and port count the cost of the storm
+      5      العاصفة تغلق المطار | Storm shuts airport
+      7      عاصفة ثانية تقترب من مطار بيروت
+
+    Matches
+      search  first filed under  stories
+      amal    3 alternatives     2 3 4 5 7
+
+    Alternatives
+      search   words          first filed
+      amal #1  storm port     under storm
+      amal #2  storm airport  under storm
+      amal #3  عاصفة مطار     under عاصفة
+
+    Moves
+      after story  search   word (recent count)
+      3            amal #1  from storm (3) to port (2)
+      3            amal #2  from storm (3) to airport (1)
+
+    Comparisons
+      made by                         count
+      server 1                        2
+      server 2                        0
+      server 3                        0
+      server 4                        0
+      server 5                        0
+      server 6                        8
+      server 7                        2
+      all servers                     12
+      all servers, had nothing moved  12
+      a single server                 21
+
+    Every search matched exactly the stories that a single server finds, once each.
+
+    """
+
+  expect_report(
+    "--brief --servers 7 --crashes 40 --loss 60 --duplicates 50 --seed 2",
+    input,
+    expected,
+  )
+}
+
 // No feed makes the servers go wrong, so this stands in for a main whose servers missed a story.
 fn main_that_misses_a_story() -> u8 {
   news = feed.parse(rain) catch _ { panic("the feed is valid") }
@@ -361,9 +506,7 @@ test "a search that excludes what's behind its own prefix exits with 2" with sce
 }
 
 test "so does one with a joining word, and the message says how searches work" with scenarios {
-  message =
-    "OR, AND, NOT, أو and و can't be used: a search needs all of its words, and - excludes one"
-  expect_refusal(["search amal: storm OR flood", "story: Storm shuts port"], "line 1: {message}")
+  message = "AND, NOT and و can't be used: words side by side are all required, and - excludes one"
   expect_refusal(
     [
       "story: Storm will not stop football",
@@ -372,9 +515,16 @@ test "so does one with a joining word, and the message says how searches work" w
     ],
     "line 3: {message}",
   )
+}
+
+test "so does an alternative that requires no word, or one that's excluded" with scenarios {
   expect_refusal(
-    ["search amal: عاصفة", "search omar: عاصفة أو سيول", "story: عاصفة في بيروت"],
-    "line 2: {message}",
+    ["search amal: storm OR flood", "search omar: storm OR -football"],
+    "line 2: each side of OR or أو must require at least one word",
+  )
+  expect_refusal(
+    ["search amal: storm -football OR flood", "search omar: storm -كرة OR الكرة نهائي"],
+    "line 2: a search can't both require and exclude a word",
   )
 }
 

@@ -1,5 +1,6 @@
 // Lays out a run as text.
 import unicode
+import ./alternative { AlternativeId }
 import ./audit { Difference }
 import ./baselines
 import ./feed { Feed }
@@ -14,10 +15,13 @@ pub fn render(feed: Feed, run: Run, differences: [Difference], is_brief: Bool = 
   var sections: List<Text> = [
     stories_section(feed, run.outcome),
     matches_section(feed, run.outcome),
-    moves_section(feed, run.outcome),
-    comparisons_section(feed, run.outcome),
   ]
 
+  if feed.searches.any((_, search) => search.alternatives.size > 1) {
+    sections.push(alternatives_section(feed, run.outcome))
+  }
+
+  sections.append([moves_section(feed, run.outcome), comparisons_section(feed, run.outcome)])
   if not is_brief {
     sections.append([crashes_section(run), packets_section(run)])
   }
@@ -38,19 +42,39 @@ fn stories_section(feed: Feed, outcome: Outcome) -> Text {
 }
 
 fn matches_section(feed: Feed, outcome: Outcome) -> Text {
-  rows = feed.searches.filter_map((name, _) => {
+  rows = feed.searches.filter_map((name, search) => {
+    stories = story_list(outcome.matches_of(name))
+    count = search.alternatives.size
+    if count > 1 { return row([name, "{count} alternatives", stories]) }
     first_word = try outcome.first_word(name, 0)  // The verdict names a search that was lost.
-    row([name, feed.spellings[first_word], story_list(outcome.matches_of(name))])
+    row([name, feed.spellings[first_word], stories])
   })
 
   section("Matches", ["search", "first filed under", "stories"], rows)
+}
+
+fn alternatives_section(feed: Feed, outcome: Outcome) -> Text {
+  var rows = List<List<Text>>()
+  for name, search in feed.searches {
+    if search.alternatives.size == 1 { continue }
+    for index, required in search.alternatives {
+      id = AlternativeId { search: name, index }
+      first_word = outcome.first_words.get(id) else continue  // The verdict names its search.
+      spelled = required.map(word => feed.spellings[word]).join(" ")
+
+      // Without "under", an Arabic word would be shown as one of the words to its left.
+      rows.push(row([alternative_name(feed, id), spelled, "under {feed.spellings[first_word]}"]))
+    }
+  }
+
+  section("Alternatives", ["search", "words", "first filed"], rows)
 }
 
 fn moves_section(feed: Feed, outcome: Outcome) -> Text {
   rows = outcome.moves.map(move => {
     // Two Arabic words side by side would be shown right to left, as if the move were reversed.
     change = "from {with_count(feed, move.from)} to {with_count(feed, move.to)}"
-    row(["{move.after}", move.alternative.search, change])
+    row(["{move.after}", alternative_name(feed, move.alternative), change])
   })
 
   section("Moves", ["after story", "search", "word (recent count)"], rows)
@@ -98,6 +122,12 @@ fn node_name(address: Address) -> Text {
     :desk => "desk"
     :server(id) => "server {id + 1}"
   }
+}
+
+// They count alternatives from 1 too, and a search's only one goes by the search's name.
+fn alternative_name(feed: Feed, id: AlternativeId) -> Text {
+  if feed.searches[id.search].alternatives.size == 1 { return id.search }
+  "{id.search} #{id.index + 1}"
 }
 
 fn with_count(feed: Feed, counted: CountedWord) -> Text {
