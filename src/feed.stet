@@ -76,8 +76,12 @@ pub table Problem   | message: Str {
   joining_word      | joining_word_message
   none_required     | "a search must require at least one word"
   empty_alternative | "each side of OR or أو must require at least one word"
-  misplaced_minus   | "a - can't stand before OR or أو"
-  too_many          | "a search can have at most 64 alternatives"
+  misplaced_minus   | "a - can't stand inside brackets, or before a bracket, OR or أو"
+  empty_choice      | "each choice in brackets must require at least one word"
+  one_choice        | "brackets must hold two or more choices, separated by OR in capitals or أو"
+  unpaired_bracket  | "a bracket isn't paired"
+  nested_brackets   | "brackets can't be nested"
+  too_many          | "a search can have at most 64 alternatives, with its brackets multiplied out"
   contradiction     | "a search can't both require and exclude a word"
 }
 
@@ -115,7 +119,7 @@ fn Feed.add_story(edit self, headline: Str) {
 fn Feed.add_search(edit self, name: Str, text: Str) {
   if @searches.has(name) { fail Problem.repeated_name }
   typed = query.parse(text)
-  alternatives = typed.alternatives
+  alternatives = typed.alternatives()
   if alternatives.any(required => prefixes.words_given_by(required).has_any(typed.excluded)) {
     fail Problem.contradiction
   }

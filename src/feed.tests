@@ -181,8 +181,49 @@ test "a search can have 64 alternatives, counting repeats, and no more" {
   expect problem_with("search a: storm{" OR storm".repeat(64)}") == :too_many
 }
 
+test "brackets are multiplied out, the leftmost changing slowest" {
+  expect alternatives_in("search a: (a OR b c) d (e أو f) OR g (h OR i)")
+    == ["a d e", "a d f", "b c d e", "b c d f", "g h", "g i"]
+  expect alternatives_in("search a: (a OR b) c (b OR a)") == ["a c b", "a c", "b c", "b c a"]
+}
+
+test "a bracket touches its word or stands alone, whatever direction marks are around it" {
+  (gap, mark) = (each("", " ", "\u{200f}", "\u{200f} \u{200e}"), each("", "\u{200f}"))
+  line = "search a: {mark}({gap}Port أو مرفأ{gap}){mark} -wine"
+  expect alternatives_in(line) == ["port", "مرفا"]
+  expect parse(line).spellings.values() == ["Port", "مرفأ"]
+}
+
+test "it can't touch anything on its outer side" {
+  typed =
+    each("port(s)", "x(a OR b)", "(a OR b)x", "(a OR b)(c OR d)", "(a OR b)OR c", "(a OR b)-c")
+  expect problem_with("search a: {typed}") == :not_one_word
+}
+
+fn expect_problem(problem: Problem, searches: [Str]) {
+  for typed in searches { expect problem_with("search a: {typed}") == problem }
+}
+
+test "brackets that are wrong are refused, each for its own reason" {
+  expect_problem(:unpaired_bracket, ["(a OR b", "a OR b)", "a (", ") a", "(a OR b))", "-a) b"])
+  expect_problem(:nested_brackets, ["((a OR b) OR c)", "(a OR (b OR c))", "( ( a OR b ) )"])
+  expect_problem(:one_choice, ["(storm)", "(storm or flood)", "(a OR b) (c d)"])
+  expect_problem(:empty_choice, ["a ()", "a ( )", "(a OR)", "(OR a)", "(a OR أو b)"])
+  expect_problem(:misplaced_minus, ["(a OR -b)", "(a -b OR c)", "a -(b OR c)", "(a OR b -)"])
+  expect_problem(:joining_word, ["(a AND b OR c)", "(NOT a OR b)", "(a OR b و)"])
+  expect_problem(:contradiction, ["(a OR b) -b", "-كرة (a OR الكرة b)"])
+}
+
+test "the limit counts what brackets multiply out to, and isn't slow to refuse" {
+  pair = " (a OR b)"
+  expect alternatives_in("search a:{pair.repeat(6)}").size == 64
+  expect alternatives_in("search a:{pair.repeat(5)} OR{pair.repeat(5)}").size == 64
+  expect alternatives_in("search a: (a{" OR a".repeat(63)})").size == 64
+  expect_problem(:too_many, ["c OR{pair.repeat(6)}", "(a{" OR a".repeat(64)})", pair.repeat(100)])
+}
+
 test "a damaged feed is read or refused" (position: u16, new_byte: u8?) {
-  var input = copy "# Monday\nsearch amal: مطر -snow\nstory: مطر today\n".bytes
+  var input = copy "# Monday\nsearch amal: (مطر OR a) b OR c -snow\nstory: مطر today\n".bytes
   index = Int(position) % input.size
   if new_byte is some(byte) { input[index] = byte } else { input.truncate(index) }
   _ = parse(input) catch e { expect 1 <= e.line_number <= 4 }

@@ -1,31 +1,84 @@
-// Reads what a reader typed for a search, such as `beirut port OR harbour -football`.
+// Reads what a reader typed for a search, such as `(port OR ports) strike OR walkout -football`.
 import ./feed { Problem, terms, trim }
 import ./words { Word }
 
 const max_alternatives = 64
 
+// The choices in a pair of brackets. A run of words outside brackets is a group with one choice.
+type Group = List<List<Word>>
+
+// What stands on one side of an OR that's outside brackets.
+type Wording = List<Group>
+
 pub type Query {
-  pub readonly alternatives: List<List<Word>> = [],
+  wordings: List<Wording> = [],
   pub readonly excluded: Set<Word> = Set(),
   pub readonly spellings: Map<Word, Text> = Map(),  // how each required word was first typed
 }
 
+// Returns the words that each alternative requires, with the leftmost brackets changing slowest.
+pub fn Query.alternatives(self) -> List<List<Word>> {
+  var found = List<List<Word>>()
+  for wording in @wordings {
+    found.append(multiply_out(wording))
+    if found.size > max_alternatives { fail Problem.too_many }
+  }
+
+  found.map(required => Set.of(required).keys())
+}
+
+fn multiply_out(wording: Wording) -> List<List<Word>> {
+  var starts: List<List<Word>> = [[]]
+  for group in wording {
+    // This comes first, since a hundred pairs of brackets could never be multiplied out.
+    if starts.size * group.size > max_alternatives { fail Problem.too_many }
+    starts = starts.flat_map(start => group.map(choice => start + choice))
+  }
+
+  starts
+}
+
 type Reader {
   query: Query = Query {},
-  words: List<Word> = [],  // those since the last OR
+  // These hold what has been read of the unfinished wording, brackets and run of words.
+  wording: Wording = [],
+  brackets: Group? = none,
+  words: List<Word> = [],
 }
 
 pub fn parse(text: Str) -> Query {
   var reader = Reader {}
   for term in terms(text) { reader.add_term(term) }
+  if reader.brackets is not none { fail Problem.unpaired_bracket }
   if reader.query.spellings.is_empty() { fail Problem.none_required }
-  reader.end_alternative()
+  reader.end_wording()
   reader.query
 }
 
+// A term is a word with any brackets that touch it, or a bracket alone.
 fn Reader.add_term(edit self, term: Str) {
-  is_excluded = term.starts_with("-")
-  typed = trim(term.trim_prefix("-"))
+  var rest = term, closed = 0
+  while rest.strip_prefix("(") is some(inside) {
+    @open_brackets()
+    rest = trim(inside)
+  }
+
+  while rest.strip_suffix(")") is some(inside) {
+    closed += 1
+    rest = trim(inside)
+  }
+
+  if not rest.is_empty() { @add_word(rest) }
+  for _ in 0..closed { @close_brackets() }
+}
+
+fn Reader.add_word(edit self, text: Str) {
+  is_excluded = text.starts_with("-")
+  typed = trim(text.trim_prefix("-"))
+  if is_excluded and (@brackets is not none or typed.starts_with("(")) {
+    fail Problem.misplaced_minus
+  }
+
   word = words.only_word(typed) else fail Problem.not_one_word
 
   // A reader who types one of these means to combine words, and not to find this one. Capitals tell
@@ -33,7 +86,7 @@ fn Reader.add_term(edit self, term: Str) {
   if typed is "AND" | "NOT" or word == "و" { fail Problem.joining_word }
   if typed == "OR" or word == "او" {
     if is_excluded { fail Problem.misplaced_minus }
-    @end_alternative()
+    if @brackets is none { @end_wording() } else { @end_choice() }
   } else if is_excluded {
     @query.excluded.add(word)
   } else {
@@ -42,8 +95,32 @@ fn Reader.add_term(edit self, term: Str) {
   }
 }
 
-fn Reader.end_alternative(edit self) {
-  if @words.is_empty() { fail Problem.empty_alternative }
-  if @query.alternatives.size == max_alternatives { fail Problem.too_many }
-  @query.alternatives.push(Set.of(replace(edit @words, [])).keys())
+fn Reader.open_brackets(edit self) {
+  if @brackets is not none { fail Problem.nested_brackets }
+  @end_plain_words()
+  @brackets = some([])
+}
+
+fn Reader.close_brackets(edit self) {
+  if @brackets is none { fail Problem.unpaired_bracket }
+  @end_choice()
+  choices = @brackets.take() else panic("brackets are open")
+  if choices.size < 2 { fail Problem.one_choice }
+  @wording.push(choices)
+}
+
+fn Reader.end_choice(edit self) {
+  some(choices) = edit @brackets else panic("brackets are open")
+  if @words.is_empty() { fail Problem.empty_choice }
+  choices.push(replace(edit @words, []))
+}
+
+fn Reader.end_plain_words(edit self) {
+  if not @words.is_empty() { @wording.push([replace(edit @words, [])]) }
+}
+
+fn Reader.end_wording(edit self) {
+  @end_plain_words()
+  if @wording.is_empty() { fail Problem.empty_alternative }
+  @query.wordings.push(replace(edit @wording, []))
 }
