@@ -16,3 +16,9 @@ test "the count without moves is that of a run in which no word gets hot" (world
   expect without_moves(world.feed(), world.expected())
     == simulation.run(world.feed().items, never_hot, calm).outcome.comparisons.sum()
 }
+
+test "a single server compares each alternative with each later story, even a repeated one" {
+  news =
+    feed.parse("story: a\nsearch amal: a OR (a OR b) c OR a\nstory: a\nsearch omar: b\nstory: b")
+  expect on_single_server(news) == 4 * 2 + 1
+}

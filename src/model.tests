@@ -31,11 +31,16 @@ pub table Preposition | letter: Str {
 pub data Term { topic: Topic, has_article: Bool }
 pub data Mention { conjunction: Conjunction?, preposition: Preposition?, term: Term }
 
-pub type Line = story(Mention, Mention?, Mention?) | search(Term, Term?, Term?, excluded: Term?)
+// What a reader types. With at most three parts on each side of an OR, it's never over the limit.
+pub data Choice { first: Term, second: Term? }
+pub type Part = word(Term) | brackets(Choice, Choice, Choice?)
+pub data Wording { first: Part, second: Part?, third: Part? }
+
+pub type Line = story(Mention, Mention?, Mention?) | search(Wording, Wording?, excluded: Term?)
 pub type Few = Int where 1 <= it <= 5
 pub data World { lines: List<Line>, servers: Few, window: Few, hot: Few }
 
-data Saved { name: Text, required: List<Text>, excluded: List<Text>, saved_after: Size }
+data Saved { name: Text, wordings: List<Wording>, excluded: List<Text>, saved_after: Size }
 
 fn Term.word(self) -> Text {
   if @has_article { "ال" + @topic.word } else { @topic.word }
@@ -58,6 +63,48 @@ fn Term.alone(self) -> Mention { Mention { conjunction: none, preposition: none,
 
 fn present<T: Copy>(items: [T?]) -> List<T> { items.filter_map(item => item) }
 
+fn Choice.terms(self) -> List<Term> { present<Term>([@first, @second]) }
+
+fn Part.choices(self) -> List<List<Term>> {
+  match self {
+    :word(term) => [[term]]
+    :brackets(a, b, c) => present<Choice>([a, b, c]).map(choice => choice.terms())
+  }
+}
+
+fn Part.written(self) -> Text {
+  text = @choices().map(terms => terms.map(term => term.word()).join(" ")).join(" أو ")
+  if self is :word(_) { text } else { "({text})" }
+}
+
+fn Wording.parts(self) -> List<Part> { present<Part>([@first, @second, @third]) }
+
+fn Wording.written(self) -> Text { @parts().map(part => part.written()).join(" ") }
+
+// This counts through the choices as an odometer would.
+fn Wording.alternatives(self) -> List<List<Text>> {
+  var count = 1
+  for part in @parts() { count *= part.choices().size }
+  List.filled_by(count, index => {
+    var words = List<Text>(), period = count
+    for part in @parts() {
+      choices = part.choices()
+      period /= choices.size
+      for term in choices[index / period % choices.size] { words.push_unique(term.word()) }
+    }
+
+    words
+  })
+}
+
+// This reads the search as it was typed, and knows nothing of alternatives.
+fn Saved.fits(self, story: [Text]) -> Bool {
+  not @excluded.any(word => story.has(word))
+    and @wordings.any(wording => wording.parts().all(part => {
+      part.choices().any(terms => terms.all(term => story.has(term.word())))
+    }))
+}
+
 // Returns the stories' words, the searches, and the text of the feed.
 fn World.contents(self) -> (List<List<Text>>, List<Saved>, Text) {
   var stories = List<List<Text>>(), searches = List<Saved>(), text = ""
@@ -68,14 +115,16 @@ fn World.contents(self) -> (List<List<Text>>, List<Saved>, Text) {
         text.add("story: {mentions.map(mention => mention.written()).join(" ")}\n")
         stories.push(mentions.flat_map(mention => mention.words()))
       }
-      :search(a, b, c, unwanted) => {
+      :search(a, b, unwanted) => {
         name = "reader{searches.size}"
-        terms = present<Term>([a, b, c])
-        required = Set.of(terms.map(term => term.word())).keys()
+        wordings = present<Wording>([a, b])
+        parts = wordings.flat_map(wording => wording.parts())
+        terms = parts.flat_map(part => part.choices().flat_map(choice => choice))
         given = terms.flat_map(term => term.alone().words())
         excluded = present<Term>([unwanted]).map(term => term.word()).filter(w => not given.has(w))
-        text.add("search {name}: {(required + excluded.map(word => "-{word}")).join(" ")}\n")
-        searches.push(Saved { name, required, excluded, saved_after: stories.size })
+        typed = wordings.map(wording => wording.written()).join(" OR ")
+        text.add("search {name}: {typed}{excluded.map(word => " -{word}").join("")}\n")
+        searches.push(Saved { name, wordings, excluded, saved_after: stories.size })
       }
     }
   }
@@ -91,48 +140,60 @@ pub fn World.cluster(self) -> Cluster {
 
 pub fn World.expected(self) -> Outcome {
   (stories, searches, _) = @contents()
-  cluster = @cluster()
-  window = cluster.policy.window
   var expected = Outcome { comparisons: List.filled(@servers, 0) }
-  for search in searches {
-    alternative = AlternativeId { search: search.name, index: 0 }
-    first = rarest(search, stories[..search.saved_after].last_items(window))
-    var filed = copy first, reviewed_at = search.saved_after, matches = List<Size>()
+  for search in searches.sorted_by(saved => saved.name[..]) {
     for number in search.saved_after + 1..=stories.size {
-      story = stories[number - 1]
-      if search.required.all(w => story.has(w)) and not search.excluded.any(w => story.has(w)) {
-        matches.push(number)
+      if search.fits(stories[number - 1]) {
+        expected.matches.get_or_insert(search.name, []).push(number)
       }
-
-      if not story.has(filed.word) { continue }
-      expected.comparisons[cluster.home_of(filed.word)] += 1
-      recent = stories[..number].last_items(window)
-      now = counted(filed.word, recent)
-      if now.count < @hot { continue }
-      if now.count < 2 * filed.count and number < reviewed_at + window { continue }
-      best = rarest(search, recent)
-      if best.count < now.count {
-        expected.moves.push(Move { alternative, after: number, from: now, to: best })
-      }
-
-      filed = if best.count < now.count { best } else { now }
-      reviewed_at = number
     }
 
-    expected.first_words[alternative] = first.word
-    if not matches.is_empty() { expected.matches[search.name] = matches }
+    for index, required in search.wordings.flat_map(wording => wording.alternatives()) {
+      alternative = AlternativeId { search: search.name, index }
+      @follow(alternative, required, search.saved_after, stories, edit expected)
+    }
   }
 
-  expected.moves.sort_by(move => (move.after, move.alternative.search[..]))
+  expected.moves.sort_by(move => move.after)  // This keeps the order of names and alternatives.
   expected
+}
+
+// Adds an alternative's first word, comparisons and moves, as if it were a search of its own.
+fn World.follow(
+  self,
+  alternative: AlternativeId,
+  required: [Text],
+  saved_after: Size,
+  stories: [List<Text>],
+  edit expected: Outcome,
+) {
+  cluster = @cluster()
+  window = cluster.policy.window
+  var filed = rarest(required, stories[..saved_after].last_items(window)), reviewed_at = saved_after
+  expected.first_words[alternative] = filed.word
+  for number in saved_after + 1..=stories.size {
+    if not stories[number - 1].has(filed.word) { continue }
+    expected.comparisons[cluster.home_of(filed.word)] += 1
+    recent = stories[..number].last_items(window)
+    now = counted(filed.word, recent)
+    if now.count < @hot { continue }
+    if now.count < 2 * filed.count and number < reviewed_at + window { continue }
+    best = rarest(required, recent)
+    if best.count < now.count {
+      expected.moves.push(Move { alternative, after: number, from: now, to: best })
+    }
+
+    filed = if best.count < now.count { best } else { now }
+    reviewed_at = number
+  }
 }
 
 fn counted(word: Str, recent: [List<Text>]) -> CountedWord {
   CountedWord { word, count: recent.count(story => story.has(word)) }
 }
 
-fn rarest(search: Saved, recent: [List<Text>]) -> CountedWord {
-  search.required.map(word => counted(word, recent)).sorted_by(each_word => each_word.count)[0]
+fn rarest(required: [Text], recent: [List<Text>]) -> CountedWord {
+  required.map(word => counted(word, recent)).sorted_by(each_word => each_word.count)[0]
 }
 
 // Generated lists are short, so this makes a long feed, in which the main topic keeps changing.
@@ -149,8 +210,24 @@ pub fn busy_world(seed: Int) -> World {
 fn any_topic(edit rng: random.Rng) -> Topic { Topic.all[rng.below(Topic.all.size)] }
 
 fn any_search(edit rng: random.Rng) -> Line {
-  (a, b, c, d) = (any_term(edit rng), any_term(edit rng), any_term(edit rng), any_term(edit rng))
-  :search(a, b, maybe(c, edit rng), maybe(d, edit rng))
+  (a, b, unwanted) = (any_wording(edit rng), any_wording(edit rng), any_term(edit rng))
+  :search(a, maybe(b, edit rng), maybe(unwanted, edit rng))
+}
+
+fn any_wording(edit rng: random.Rng) -> Wording {
+  (a, b, c) = (any_part(edit rng), any_part(edit rng), any_part(edit rng))
+  Wording { first: a, second: b, third: maybe(c, edit rng) }
+}
+
+fn any_part(edit rng: random.Rng) -> Part {
+  if rng.below(6) > 0 { return :word(any_term(edit rng)) }
+  (a, b, c) = (any_choice(edit rng), any_choice(edit rng), any_choice(edit rng))
+  :brackets(a, b, maybe(c, edit rng))
+}
+
+fn any_choice(edit rng: random.Rng) -> Choice {
+  (a, b) = (any_term(edit rng), any_term(edit rng))
+  Choice { first: a, second: maybe(b, edit rng) }
 }
 
 fn any_term(edit rng: random.Rng) -> Term {
