@@ -120,7 +120,7 @@ fn Feed.add_search(edit self, name: Str, text: Str) {
   if @searches.has(name) { fail Problem.repeated_name }
   typed = query.parse(text)
   alternatives = typed.alternatives()
-  if alternatives.any(required => prefixes.words_given_by(required).has_any(typed.excluded)) {
+  if alternatives.any(required => contradicts(required, typed.excluded)) {
     fail Problem.contradiction
   }
 
@@ -132,6 +132,10 @@ fn Feed.add_search(edit self, name: Str, text: Str) {
   search = Frozen.of(Search { name, alternatives, excluded, saved_after: @stories.size })
   @searches[name] = search
   @items.push(:search(search))
+}
+
+fn contradicts(required: [Word], excluded: Set<Word>) -> Bool {
+  not excluded.is_empty() and prefixes.words_given_by(required).has_any(excluded)
 }
 
 pub fn terms(text: Str) -> List<Str> {

@@ -1,13 +1,15 @@
 // What one server would find by comparing a search with every story. Each run is checked against
 // this, so it stays plain, and judges a search whole, with none of the servers' code.
-import ./news { Search, Story, StoryNumber, matches_between }
+import ./news { Search, Story, StoryNumber, is_numbered, matches_between }
 
 pub fn find(search: Search, stories: [Frozen<Story>]) -> List<StoryNumber> {
+  proved require is_numbered(stories)
   claim result == matches_between(search, stories, search.saved_after, Int.max_value())
 
   var found = List<StoryNumber>()
-  for story in stories {
-    if story.number > search.saved_after and search.matches(story) { found.push(story.number) }
+  for at in search.saved_after..stories.size {
+    story = stories[at]
+    if search.matches(story) { found.push(story.number) }
   }
 
   found
