@@ -10,11 +10,15 @@ pub data Difference { search: Text, expected: List<StoryNumber> }
 // No alternative was lost, and the outcome lists just the stories that a single server finds for
 // the whole search, once each.
 pub spec fn is_right(search: Search, stories: [Frozen<Story>], outcome: Outcome) -> Bool {
-  (every index in 0..search.alternatives.size {
-    outcome.first_words.has(AlternativeId { search: search.name, index })
-  })
+  has_every_alternative(search, outcome)
     and outcome.matches_of(search.name)
       == matches_between(search, stories, search.saved_after, Int.max_value())
+}
+
+pub spec fn has_every_alternative(search: Search, outcome: Outcome) -> Bool {
+  every index in 0..search.alternatives.size {
+    outcome.first_words.has(AlternativeId { search: search.name, index })
+  }
 }
 
 // The same is true of every search in the feed.
@@ -37,6 +41,8 @@ pub fn differences(feed: Feed, outcome: Outcome) -> List<Difference> {
 }
 
 fn is_filed(search: Search, outcome: Outcome) -> Bool {
+  claim result == has_every_alternative(search, outcome)
+
   for index, _ in search.alternatives {
     if outcome.first_word(search.name, index) is none { return false }
   }

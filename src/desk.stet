@@ -55,18 +55,59 @@ pub fn Desk.publish(edit self, item: Item) -> List<Message> {
 
       messages
     }
-    :search(search) => send_alternatives(search, @cluster)
+    :search(search) => {
+      messages = send_alternatives(search, @cluster)
+      prove every news: News, id: ServerId {
+        @cluster.is_share(id, search.saved_after, messages, search.saved_after, news)
+      } by {
+        search_is_shared(@cluster, id, search.saved_after, messages, news)
+      }
+
+      messages
+    }
   }
 }
 
 fn send_alternatives(search: Frozen<Search>, cluster: Cluster) -> List<Message> {
+  claim every message in result {
+    message is :to_server(id, :new_alternative(sent))
+      and id < cluster.servers
+      and identical(sent.search, search)
+  }
+
+  // Between them, the alternatives have to tell of each match just once.
+  claim every news: News, duty: Duty {
+    duties.of_messages(result, duty, news) == duties.of_new_search(search, duty, news)
+  }
+
   var messages = List<Message>()
   for index, required in search.alternatives {
+    invariant every news: News, duty: Duty {
+      duties.of_messages(messages, duty, news) == duties.of_alternatives(search, index, duty, news)
+    }
+
     alternative = Alternative { search, index }
+    proof duties.one_more_alternative(alternative)
     messages.push(:to_server(cluster.home_of(required[0]), :new_alternative(alternative)))
   }
 
   messages
+}
+
+proof fn search_is_shared(
+  cluster: Cluster,
+  id: Int,
+  latest: Int,
+  messages: [Message],
+  news: [Frozen<Story>],
+) {
+  require every message in messages {
+    message is :to_server(_, :new_alternative(sent)) and sent.search.saved_after == latest
+  }
+
+  claim cluster.is_share(id, latest, messages, latest, news)
+
+  if messages.size > 0 { search_is_shared(cluster, id, latest, messages[1..], news) }
 }
 
 proof fn story_is_shared(

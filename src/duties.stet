@@ -4,7 +4,9 @@
 import ./alternative { Alternative, AlternativeId, is_reported_by, reports_between }
 import ./filing { Filing }
 import ./lemmas
-import ./news { Item, Search, Story, StoryNumber, is_match, is_numbered, stories_with }
+import ./news {
+  Item, News, Search, Story, StoryNumber, has_all, is_match, is_numbered, stories_with,
+}
 import ./protocol { Message, Question, ServerId, ToDesk, ToServer }
 
 pub type Duty =
@@ -64,6 +66,28 @@ pub spec fn of_new_search(search: Search, duty: Duty, news: [Frozen<Story>]) -> 
         and is_match(search, news[number - 1])
     )
     :answer(_) | :send_latest(_) => 0
+  }
+}
+
+// The part of that which falls to the search's first `count` alternatives.
+pub spec fn of_alternatives(search: Search, count: Int, duty: Duty, news: [Frozen<Story>]) -> Int {
+  is_theirs = match duty {
+    :hold(id) | :announce(id) => id.index < count
+    :tell(_, number) => 1 <= number <= news.size and any i, required in search.alternatives {
+      i < count and has_all(news[number - 1], required)
+    }
+    :answer(_) | :send_latest(_) => false
+  }
+
+  if is_theirs { of_new_search(search, duty, news) } else { 0 }
+}
+
+// An alternative takes on just the duties that those before it have left.
+pub proof fn one_more_alternative(alternative: Alternative) {
+  claim every news: News, duty: Duty {
+    of_alternatives(alternative.search, alternative.index + 1, duty, news)
+      == of_alternatives(alternative.search, alternative.index, duty, news)
+        + of_new_alternative(alternative, duty, news)
   }
 }
 

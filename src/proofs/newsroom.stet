@@ -213,6 +213,11 @@ pub proof fn told_of(room: Newsroom, search: Frozen<Search>, number: StoryNumber
   }
 
   brought_by_search(room.feed, room.desk.items_published, search, number)
+  brought_once(room.feed, room.desk.items_published, :hold(AlternativeId {
+    search: search.name,
+    index: 0,
+  }))
+
   prove every held in room.servers { held.duties([], duty, news) >= 0 } by {
     server.duties_are_not_negative(held, duty, news)
   }
