@@ -5,7 +5,7 @@
 //     story: Port workers vote to strike
 import unicode
 import ./alternative { AlternativeId }
-import ./news { Item, Search, Story, StoryNumber, is_numbered }
+import ./news { Item, Search, Story, StoryNumber, is_match, is_numbered }
 import ./prefixes
 import ./query
 import ./words { Word }
@@ -117,6 +117,11 @@ fn Feed.add_story(edit self, headline: Str) {
 }
 
 fn Feed.add_search(edit self, name: Str, text: Str) {
+  // Its alternatives match just the stories that fit what was typed.
+  claim if succeeds and query.parse(text) returns as_typed {
+    every story: Story { is_match(@searches[name], story) == as_typed.fits(story) }
+  }
+
   if @searches.has(name) { fail Problem.repeated_name }
   typed = query.parse(text)
   alternatives = typed.alternatives()

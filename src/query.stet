@@ -1,5 +1,6 @@
 // Reads what a reader typed for a search, such as `(port OR ports) strike OR walkout -football`.
 import ./feed { Problem, terms, trim }
+import ./news { Story, has_all }
 import ./words { Word }
 
 const max_alternatives = 64
@@ -16,10 +17,35 @@ pub type Query {
   pub readonly spellings: Map<Word, Text> = Map(),  // how each required word was first typed
 }
 
+// The story fits the search as it was typed, with its brackets still in place.
+pub spec fn Query.fits(self, story: Story) -> Bool {
+  (any wording in @wordings { has_every_group(story, wording) })
+    and (every word in @excluded { not story.words.has(word) })
+}
+
+spec fn has_every_group(story: Story, groups: [Group]) -> Bool {
+  every group in groups { has_one_of(story, group) }
+}
+
+pub spec fn has_one_of(story: Story, choices: [List<Word>]) -> Bool {
+  any choice in choices { has_all(story, choice) }
+}
+
 // Returns the words that each alternative requires, with the leftmost brackets changing slowest.
 pub fn Query.alternatives(self) -> List<List<Word>> {
+  claim if succeeds { result.size <= 64 }
+  claim if succeeds {
+    every story: Story {
+      has_one_of(story, result) == any wording in @wordings { has_every_group(story, wording) }
+    }
+  }
+
   var found = List<List<Word>>()
-  for wording in @wordings {
+  for at, wording in @wordings {
+    invariant every story: Story {
+      has_one_of(story, found) == any done in @wordings[..at] { has_every_group(story, done) }
+    }
+
     found.append(multiply_out(wording))
     if found.size > max_alternatives { fail Problem.too_many }
   }
@@ -28,8 +54,16 @@ pub fn Query.alternatives(self) -> List<List<Word>> {
 }
 
 fn multiply_out(wording: Wording) -> List<List<Word>> {
+  claim if succeeds {
+    every story: Story { has_one_of(story, result) == has_every_group(story, wording) }
+  }
+
   var starts: List<List<Word>> = [[]]
-  for group in wording {
+  for at, group in wording {
+    invariant every story: Story {
+      has_one_of(story, starts) == has_every_group(story, wording[..at])
+    }
+
     // This comes first, since a hundred pairs of brackets could never be multiplied out.
     if starts.size * group.size > max_alternatives { fail Problem.too_many }
     starts = starts.flat_map(start => group.map(choice => start + choice))
