@@ -87,7 +87,7 @@ fn send_alternatives(search: Frozen<Search>, cluster: Cluster) -> List<Message> 
     }
 
     alternative = Alternative { search, index }
-    proof duties.one_more_alternative(alternative)
+    proof duties.one_more_alternative(alternative)  // It tells of no story that those before do.
     messages.push(:to_server(cluster.home_of(required[0]), :new_alternative(alternative)))
   }
 

@@ -77,13 +77,6 @@ pub proof fn numbered_match(
   }
 }
 
-pub proof fn none_before(search: Search, stories: [Frozen<Story>], after: Int) {
-  require every story in stories { story.number <= after }
-  claim matches_between(search, stories, after, Int.max_value()) == []
-
-  if stories.size > 0 { none_before(search, stories[..stories.size - 1], after) }
-}
-
 pub proof fn matches_are_sorted(search: Search, news: [Frozen<Story>], after: Int, through: Int) {
   require is_numbered(news)
 

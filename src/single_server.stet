@@ -1,6 +1,5 @@
 // What one server would find by comparing a search with every story. Each run is checked against
 // this, so it stays plain, and judges a search whole, with none of the servers' code.
-import ./lemmas
 import ./news { Search, Story, StoryNumber, is_numbered, matches_between }
 
 pub fn find(search: Search, stories: [Frozen<Story>]) -> List<StoryNumber> {
@@ -8,11 +7,6 @@ pub fn find(search: Search, stories: [Frozen<Story>]) -> List<StoryNumber> {
   claim result == matches_between(search, stories, search.saved_after, Int.max_value())
 
   var found = List<StoryNumber>()
-  proof lemmas.none_before(
-    search,
-    stories[..min(search.saved_after, stories.size)],
-    search.saved_after,
-  )
   for at in search.saved_after..stories.size {
     invariant found == matches_between(
       search,
