@@ -22,13 +22,27 @@ stories_with = collections.defaultdict(list)
 searches = {}
 
 
+# Returns a search's text, its alternatives and the word that it excludes.
+def any_search(number):
+    excluded, *words = rng.sample(WORDS[:100], 13)
+    if number % 100 == 0:  # This has the most alternatives that are allowed.
+        groups = [words[:4], words[4:8], words[8:]]
+        text = " ".join(f"({' OR '.join(group)})" for group in groups)
+        return text, list(itertools.product(*groups)), excluded
+    if number % 10 == 0:
+        a, b, c, d, e = words[:5]
+        return f"({a} أو {b}) {c} OR {a} {d} {e}", [(a, c), (b, c), (a, d, e)], excluded
+    required = words[: rng.randint(2, 3)]
+    return " ".join(required), [required], excluded
+
+
 def write_feed(feed):
     for number in range(1, STORIES + 1):
         while len(searches) * STORIES < number * SEARCHES:
-            *required, excluded = rng.sample(WORDS[:100], rng.randint(3, 4))
+            text, alternatives, excluded = any_search(len(searches))
             name = f"reader{len(searches)}"
-            searches[name] = (required, excluded, number - 1)
-            feed.write(f"search {name}: {' '.join(required)} -{excluded}\n")
+            searches[name] = (alternatives, excluded, number - 1)
+            feed.write(f"search {name}: {text} -{excluded}\n")
         if number % 500 == 1:
             breaking = rng.choice(WORDS[50:100])
         words = rng.choices(WORDS, cum_weights=WEIGHTS, k=10) + [breaking]
@@ -38,8 +52,10 @@ def write_feed(feed):
             stories_with[word].append(number)
 
 
-def expected_matches(required, excluded, saved_after):
-    found = set(stories_with[required[0]]).intersection(*(stories_with[w] for w in required[1:]))
+def expected_matches(alternatives, excluded, saved_after):
+    found = set()
+    for first, *others in alternatives:
+        found |= set(stories_with[first]).intersection(*(stories_with[w] for w in others))
     return sorted(n for n in found.difference(stories_with[excluded]) if n > saved_after)
 
 
@@ -48,36 +64,49 @@ def with_count(word, as_of):
     return word, bisect.bisect(numbers, as_of) - bisect.bisect(numbers, as_of - WINDOW)
 
 
-# Returns the rows of the report's matches, moves and comparisons.
+# Returns the rows of the report's matches, alternatives, moves and comparisons.
 def run(options):
     command = [os.environ["PROGRAM"], "feed", f"--window={WINDOW}", "--hot=20", *options.split()]
     report = subprocess.run(command, check=True, stdout=subprocess.PIPE, encoding="utf-8").stdout
     return [
         [re.split("  +", line.strip()) for line in section.splitlines()[2:]]
-        for section in report.split("\n\n")[1:4]
+        for section in report.split("\n\n")[1:5]
     ]
 
 
 with open("feed", "w", encoding="utf-8") as feed:
     write_feed(feed)
 
-matches, moves, comparisons = run("--servers 8 --crashes 40 --loss 30 --duplicates 20 --delay 20")
+stormy = run("--servers 8 --crashes 40 --loss 30 --duplicates 20 --delay 20")
+matches, alternatives, moves, comparisons = stormy
 assert [name for name, _, _ in matches] == list(searches)
-filed_under = {}
+required, filed_under = {}, {}
 for name, first_word, listed in matches:
     assert listed == (" ".join(map(str, expected_matches(*searches[name]))) or "none"), name
-    assert first_word in searches[name][0], name
-    filed_under[name] = first_word
+    own = searches[name][0]
+    if len(own) == 1:
+        required[name], filed_under[name] = own[0], first_word
+    else:
+        assert first_word == f"{len(own)} alternatives", name
+        required.update((f"{name} #{n}", words) for n, words in enumerate(own, 1))
+
+assert [name for name, _, _ in alternatives] == [name for name in required if "#" in name]
+for name, words, first_filed in alternatives:
+    assert words == " ".join(required[name]), name
+    filed_under[name] = first_filed.removeprefix("under ")
+
+assert all(filed_under[name] in words for name, words in required.items())
 
 assert len(moves) > SEARCHES // 4
 for after, name, change in moves:
     old, new = with_count(filed_under[name], int(after)), with_count(change.split()[4], int(after))
     assert change == "from %s (%d) to %s (%d)" % (old + new), (name, after)
-    assert new[1] < old[1] and new[0] in searches[name][0], (name, after)
+    assert new[1] < old[1] and new[0] in required[name], (name, after)
     filed_under[name] = new[0]
 
 total, without_moves, single_server = (int(count) for _, count in comparisons[-3:])
 assert total < without_moves < single_server
+assert single_server == sum(len(own) * (STORIES - after) for own, _, after in searches.values())
 
 alone = run("--servers 1 --crashes 0 --loss 0")
-assert alone[:2] == [matches, moves] and alone[2][-3:] == comparisons[-3:]
+assert alone[:3] == stormy[:3] and alone[3][-3:] == comparisons[-3:]
