@@ -1,7 +1,7 @@
 // Reads a feed, which lists searches and stories in the order that they happen:
 //
 //     # A comment
-//     search amal: port strike -football
+//     search amal: port (strike OR walkout) -football
 //     story: Port workers vote to strike
 import unicode
 import ./alternative { AlternativeId }
