@@ -4,18 +4,20 @@
 None.
 
 ## Rules that must always hold
-1. No story is missed. Once messages settle, my search has matched every later story that fits what I typed: one that has all the words of some alternative, bare or behind the prefixes in README.md, and no excluded word.
+1. No story is missed. Once messages settle, my search has matched every story that came after I saved it, and before any cancellation, that fits what I typed: one that has all the words of some alternative, bare or behind the prefixes in README.md, and no excluded word.
 2. I'm never told of a story that doesn't match my search, or of the same story twice, however many of my alternatives it has, and wherever they're filed or moving.
 3. Each alternative of my search is only ever filed under a word that it requires.
 4. Each alternative only moves to a word with a lower recent count, with both words counted at the story where it moves, and with prefixed forms counted.
 5. Crashes, and lost, repeated or late messages, can delay my matches but never change them.
+6. I'm never told of a story that came after I cancelled.
+7. Cancelling my search changes no other search's matches or moves.
 
 ## Other rules
 - A word is a run of letters and digits, so any apostrophe or emoji ends one, as do the signs ﷺ and ﷻ.
 - Case, accents, Arabic vowel marks, hamza on a letter and tatweel are ignored. ى and the Persian ی are the same as ي, ک as ك, ة as ه, ٢ as 2, ø as o, and æ as ae.
 - A line ends at LF or CR LF. A CR alone counts as a space, so a file with only those is one line.
 - A word counts once for each story that has it, however often the story repeats it, and in however many forms.
-- A search's name has no spaces or colons, and no two searches share one.
+- A search's name has no spaces or colons, and no two searches share one, even if the first was cancelled.
 - Each term of a search is one word, with no punctuation or symbol but a plain `-` before it, or round brackets that it's inside. So `covid-19` (write `covid 19`), `storm,`, `port*`, `port(s)` and `–football` with an en dash are refused, as is a term that starts with a tatweel.
 - The outer side of a bracket needs a space, even next to another bracket or `OR`, so `(a OR b)(c OR d)` is refused.
 - A search is refused if an alternative or a choice requires no word, or if any alternative requires a word that the search excludes. One bad line refuses the whole feed.
@@ -24,6 +26,8 @@ None.
 - Each alternative of a new search is filed under its rarest required word at the story that the search was saved after. That isn't listed as a move.
 - Of equally rare words, an alternative keeps the one that it's under, and otherwise takes the first that it names.
 - An alternative is reviewed on its own, at a story that has its word, if that word is hot, and either its count has doubled since its last review or a whole window has passed. An alternative with one required word never moves.
+- A cancellation takes effect at its place in the feed, however far behind the servers are. Every story before it still gets its comparisons, matches and moves, even the last one, and those matches may reach the reader after the cancellation.
+- A search that's cancelled before any story has come is still filed, and listed with its first words.
 - Moves are listed by story, then by the search's name, then by the alternative's number.
 - A comparison is one alternative tested against one story, in the two baselines too. Work that only avoids a repeated match isn't counted, and nor is a replay after a crash.
 - The desk can crash too. A crash may lose the inputs that weren't synced yet, but never a synced one, and every node comes back.
