@@ -98,7 +98,7 @@ pub spec fn of_item(item: Item, duty: Duty, news: [Frozen<Story>]) -> Int {
 // The message is on its way to server `id`.
 pub spec fn of_request(id: Int, message: ToServer, duty: Duty, news: [Frozen<Story>]) -> Int {
   match message {
-    :story(_) => 0
+    :story(_) | :cancellation(_) => 0
     :new_alternative(alternative) => of_new_alternative(alternative, duty, news)
     :latest_is(_) => Int(duty is :send_latest(asker) and asker == id)
     :question(question) => Int(duty == :answer(question))

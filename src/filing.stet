@@ -45,21 +45,30 @@ pub fn Filing.new(alternative: Alternative) -> Filing {
   }
 }
 
-// Compares the alternative with the stories that it hasn't seen in `history`, which is its word's.
-// It stops early, after a story that calls for a review.
-pub fn Filing.catch_up(edit self, history: History, policy: Policy) -> Progress {
+// Compares the alternative with the stories that it hasn't seen in `history`, which is its word's,
+// and with none after story `through`. It stops early, after a story that calls for a review.
+pub fn Filing.catch_up(
+  edit self,
+  history: History,
+  policy: Policy,
+  through: Int = Int.max_value(),
+) -> Progress {
   claim identical(@alternative, old @alternative) and @word == old @word
-  claim @compared_through >= old @compared_through
+  claim old @compared_through <= @compared_through <= max(old @compared_through, through)
   claim @compared_through == old @compared_through
     or any story in history.stories { story.number == @compared_through }
   claim result.matches
     == reports_between(@alternative, history.stories, old @compared_through, @compared_through)
-  claim result.needs_review or every story in history.stories { story.number <= @compared_through }
+  claim result.needs_review or every story in history.stories {
+    story.number <= @compared_through or story.number > through
+  }
 
   var progress = Progress {}, at = history.position_after(@compared_through)
   spec start = @compared_through
   proof lemmas.empty_stretch(@alternative, history.stories, start, start)
-  while at < history.stories.size and not progress.needs_review {
+  while at < history.stories.size
+      and history.stories[at].number <= through
+      and not progress.needs_review {
     invariant identical(@alternative, old @alternative) and start <= @compared_through
 
     // The matches so far are those of the stories that have been dealt with.

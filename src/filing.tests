@@ -27,6 +27,15 @@ test "a search sees each story once" {
   expect filing.catch_up(history, policy) == Progress {}
 }
 
+test "a search goes no further than the story that it's given" {
+  var filing = filing_of("port")
+  history = history_of(["port", "port", "port"])
+  expect filing.catch_up(history, policy, through: 0) == Progress {}
+  expect filing.catch_up(history, policy, through: 2)
+    == Progress { matches: [1, 2], comparisons: 2 }
+  expect filing.catch_up(history, policy, through: 2) == Progress {}
+}
+
 test "a search stops at the story that makes its word hot" {
   var filing = filing_of("port strike")
   expect filing.catch_up(history_of(["port", "port strike", "port strike"]), policy)

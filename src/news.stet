@@ -25,6 +25,10 @@ fn has_no_repeats(words: [Word]) -> Bool {
   }
 }
 
+// The search follows no story that comes after story `after`. That isn't part of the search itself,
+// since no node may know it until the feed gets there.
+pub data Cancellation { search: Frozen<Search>, after: StoryNumber }
+
 // Several nodes hold the same story or search, and none of them changes it.
 pub type Item = story(Frozen<Story>) | search(Frozen<Search>)
 

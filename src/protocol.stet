@@ -3,7 +3,7 @@
 import fnv
 import ./alternative { Alternative, AlternativeId }
 import ./filing { Filing, Policy }
-import ./news { Story, StoryNumber, is_numbered, true_count }
+import ./news { Cancellation, Story, StoryNumber, is_numbered, true_count }
 import ./words { Word }
 
 pub type ServerId = Size
@@ -46,6 +46,7 @@ pub spec fn Message.carries(self, id: AlternativeId) -> Bool {
 pub type ToServer =
   | story(Frozen<Story>)
   | new_alternative(Alternative)
+  | cancellation(Cancellation)
   | latest_is(StoryNumber)  // The desk has sent this server its share of the stories up to here.
   | question(Question)
   | answer(Answer)
@@ -70,6 +71,7 @@ pub spec fn heard_after(message: ToServer, heard_before: Int) -> Int {
   match message {
     :story(story) => story.number
     :new_alternative(alternative) => alternative.search.saved_after
+    :cancellation(cancellation) => cancellation.after
     :latest_is(number) => number
     :question(_) | :answer(_) | :handover(_) => heard_before
   }
@@ -90,6 +92,7 @@ pub spec fn Cluster.is_in_turn(
       and identical(story, news[story.number - 1])
       and @is_quiet(id, news, heard, story.number - 1)
     :new_alternative(alternative) => @is_quiet(id, news, heard, alternative.search.saved_after)
+    :cancellation(cancellation) => @is_quiet(id, news, heard, cancellation.after)
     :latest_is(number) => @is_quiet(id, news, heard, number)
     :question(_) | :answer(_) | :handover(_) => false
   }
@@ -143,7 +146,7 @@ pub spec fn Cluster.is_sound_request(
     :question(question) => id == @home_of(question.word) and question.asker < @servers
     :answer(answer) => @is_true_count(answer.count, answer.word, answer.as_of, news)
     :handover(filing) => id == @home_of(filing.word)
-    :story(_) | :new_alternative(_) | :latest_is(_) => false
+    :story(_) | :new_alternative(_) | :cancellation(_) | :latest_is(_) => false
   }
 }
 

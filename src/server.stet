@@ -9,6 +9,10 @@
 //
 // So an alternative is always in one place: on a shelf, under review, or in a handover.
 //
+// When a search is cancelled after story N, every server that could hold one of its alternatives
+// hears of that before any later story, and remembers it. An alternative that's on the move then
+// still deals with the stories up to N, so what it does never depends on which message came first.
+//
 // The claims here are about one message. newsroom.stet proves that their conditions always hold.
 part server_specs, proofs/server
 
@@ -29,6 +33,7 @@ pub type Server {
   pub readonly heard_through: StoryNumber = 0,  // No story up to this one is still on its way here.
   shelves: Map<Word, Shelf> = Map(),
   reviews: Map<AlternativeId, Review> = Map(),
+  cancelled_after: Map<Text, StoryNumber> = Map(),  // by the search's name
   early_questions: Heap<Question> = Heap(),  // These are about stories after `heard_through`.
   is_asking_desk: Bool = false,
   pub readonly comparisons: Int = 0,
@@ -102,6 +107,13 @@ pub fn Server.handle(edit self, message: ToServer, edit out: List<Message>) {
       @skip_to(alternative.search.saved_after)
       proof review_holds_alternative(old self, out, alternative.id())
       @start_review(Filing(alternative), :new_alternative, edit out)
+    }
+    :cancellation(cancellation) => {
+      @skip_to(cancellation.after)
+
+      // This ends all of its alternatives at once. `shelve` drops each when its shelf is next used,
+      // since looking for them now would take a pass over the shelves for every cancellation.
+      @cancelled_after[cancellation.search.name] = cancellation.after
     }
     :latest_is(number) => {
       @skip_to(number)
@@ -228,6 +240,7 @@ fn Server.add_to_shelf(edit self, word: Word, story: Frozen<Story>, edit out: Li
 }
 
 // Brings a filing up to date, and leaves it under its word unless that calls for a review.
+// One that's cancelled only goes as far as its cancellation, and is then dropped.
 fn Server.shelve(edit self, take filing: Filing, edit out: List<Message>) {
   claim every news: News, duty: Duty {
     if is_numbered(news)
@@ -249,7 +262,8 @@ fn Server.shelve(edit self, take filing: Filing, edit out: List<Message>) {
   }
 
   edit shelf = @shelves.get_or_insert(filing.word, Shelf {})
-  progress = filing.catch_up(shelf.history, @cluster.policy)
+  cancelled_after = @cancelled_after.get(filing.alternative.search.name)
+  progress = filing.catch_up(shelf.history, @cluster.policy, cancelled_after else Int.max_value())
   @comparisons += progress.comparisons
   prove every news: News, duty: Duty {
     if is_numbered(news)
@@ -265,7 +279,7 @@ fn Server.shelve(edit self, take filing: Filing, edit out: List<Message>) {
   report_matches(filing.alternative.search.name, progress.matches, edit out)
   if progress.needs_review {
     @start_review(filing, :hot_word, edit out)
-  } else {
+  } else if cancelled_after is none {
     shelf.filings.push(filing)
   }
 }

@@ -1,6 +1,7 @@
 import ./alternative { Alternative }
 import ./feed
 import ./filing { Policy }
+import ./news { Cancellation }
 
 // With one server, every message for a server is addressed to 0.
 const alone = Cluster { servers: 1, policy: Policy { window: 10, hot: 2 } }
@@ -78,4 +79,54 @@ test "stories that arrive during a move are compared once, under the new word" {
 
   expect server.replies(handover)[0] == :to_desk(:matched("amal", 3))
   expect server.comparisons == 3
+}
+
+fn amal_filed() -> ToServer {
+  :handover(Filing(Alternative { search: feed.parse(strike_news).searches["amal"], index: 0 }))
+}
+
+fn amal_cancelled(after: StoryNumber) -> ToServer {
+  :cancellation(Cancellation { search: feed.parse(strike_news).searches["amal"], after })
+}
+
+test "a search that's cancelled on its shelf is never compared again, and is dropped" {
+  stories = feed.parse(strike_news).stories
+  var server = Server(0, alone)
+  _ = server.replies(amal_filed())
+  _ = server.replies(:story(stories[0]))
+  expect server.replies(amal_cancelled(after: 1)).is_empty()
+  for story in stories[1..] {
+    expect server.replies(:story(story)).is_empty()
+    expect server.shelves["port"].filings.is_empty()
+  }
+
+  expect server.comparisons == 1
+}
+
+test "one that arrives after its cancellation still gets the stories before that, and no more" {
+  stories = feed.parse(strike_news).stories
+  var server = Server(0, Cluster { ..alone, policy: Policy { window: 10, hot: 10 } })
+  for story in stories[..2] { _ = server.replies(:story(story)) }
+  _ = server.replies(amal_cancelled(after: 2))
+  for story in stories[2..] { _ = server.replies(:story(story)) }
+  expect server.replies(amal_filed()) == [:to_desk(:matched("amal", 2))]
+  expect server.comparisons == 2 and server.shelves["port"].filings.is_empty()
+}
+
+test "one that's cancelled during a review finishes its move, and gets nothing after it" {
+  stories = feed.parse(strike_news).stories
+  var server = Server(0, alone)
+  _ = server.replies(amal_filed())
+  for story in stories[..2] { _ = server.replies(:story(story)) }
+  _ = server.replies(amal_cancelled(after: 2))
+  for story in stories[2..] { expect server.replies(:story(story)).is_empty() }
+  _ = server.replies(answer_of("strike", as_of: 2, count: 1))
+  [:to_desk(:moved(move)), :to_server(0, handover)] = server.replies(
+    answer_of("port", as_of: 2, count: 2)
+  ) else {
+    panic("expected a move and a handover")
+  }
+
+  expect move.after == 2 and server.replies(handover).is_empty()
+  expect server.comparisons == 2 and server.shelves["strike"].filings.is_empty()
 }
