@@ -1,18 +1,18 @@
 // Checks a run against a single server.
 import ./alternative { AlternativeId }
 import ./feed { Feed }
-import ./news { Search, Story, StoryNumber, matches_between }
+import ./news { Search, StoryNumber, matches_between }
 import ./outcome { Outcome }
 import ./single_server
 
 pub data Difference { search: Text, expected: List<StoryNumber> }
 
 // No alternative was lost, and the outcome lists just the stories that a single server finds for
-// the whole search, once each.
-pub spec fn is_right(search: Search, stories: [Frozen<Story>], outcome: Outcome) -> Bool {
+// the whole search, between saving and any cancelling, once each.
+pub spec fn is_right(search: Search, feed: Feed, outcome: Outcome) -> Bool {
   has_every_alternative(search, outcome)
     and outcome.matches_of(search.name)
-      == matches_between(search, stories, search.saved_after, Int.max_value())
+      == matches_between(search, feed.stories, search.saved_after, feed.last_story_for(search.name))
 }
 
 pub spec fn has_every_alternative(search: Search, outcome: Outcome) -> Bool {
@@ -23,7 +23,7 @@ pub spec fn has_every_alternative(search: Search, outcome: Outcome) -> Bool {
 
 // The same is true of every search in the feed.
 pub spec fn is_all_right(feed: Feed, outcome: Outcome) -> Bool {
-  every _, search in feed.searches { is_right(search, feed.stories, outcome) }
+  every _, search in feed.searches { is_right(search, feed, outcome) }
 }
 
 // Returns the searches whose matches aren't exactly a single server's.
@@ -32,7 +32,7 @@ pub fn differences(feed: Feed, outcome: Outcome) -> List<Difference> {
 
   var wrong = List<Difference>()
   for _, search in feed.searches {
-    expected = single_server.find(search, feed.stories)
+    expected = single_server.find(search, feed.stories, feed.last_story_for(search.name))
     if is_filed(search, outcome) and outcome.matches_of(search.name) == expected { continue }
     wrong.push(Difference { search: search.name, expected })
   }

@@ -36,3 +36,18 @@ test "a search is judged whole, and needs every alternative to have been filed" 
 
   expect differences(news, outcome) == [Difference { search: "amal", expected: [1, 2] }]
 }
+
+test "a cancelled search needs the stories before its cancellation, and no later one" {
+  news = feed.parse("search amal: rain\nstory: Rain\nstory: Rain\ncancel: amal\nstory: Rain")
+  var outcome = Outcome {}
+  outcome.first_words[AlternativeId { search: "amal", index: 0 }] = "rain"
+  outcome.matches["amal"] = [1, 2]
+  expect differences(news, outcome).is_empty()
+  match each(0..3) {
+    0 => outcome.matches["amal"] = [1, 2, 3]
+    1 => outcome.matches["amal"] = [1]
+    else => outcome.first_words.clear()
+  }
+
+  expect differences(news, outcome) == [Difference { search: "amal", expected: [1, 2] }]
+}

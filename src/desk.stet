@@ -2,7 +2,7 @@
 // report. It doesn't decide where a search is filed, or use that to route a story.
 import ./alternative { Alternative, AlternativeId }
 import ./duties { Duty }
-import ./news { Item, News, Search, Story, StoryNumber, is_numbered }
+import ./news { Cancellation, Item, News, Search, Story, StoryNumber, is_numbered }
 import ./protocol { Cluster, Message, Move, ServerId, ToDesk }
 import ./words { Word }
 
@@ -19,11 +19,12 @@ pub type Desk {
 
 pub fn Desk.new(cluster: Cluster) -> Desk { Desk { cluster } }
 
-// The item is the story after the latest one, or a search that was saved since that.
+// The item is the story after the latest one, or a search that was saved or cancelled since that.
 pub spec fn Desk.is_next(self, item: Item, news: [Frozen<Story>]) -> Bool {
   is_numbered(news) and match item {
     :story(story) => @latest < news.size and identical(story, news[@latest])
     :search(search) => search.saved_after == @latest
+    :cancellation(cancellation) => cancellation.after == @latest
   }
 }
 
@@ -65,7 +66,15 @@ pub fn Desk.publish(edit self, item: Item) -> List<Message> {
 
       messages
     }
+    :cancellation(cancellation) => send_cancellation(cancellation, @cluster)
   }
+}
+
+// The desk doesn't know where the alternatives are by now, so it tells each server where one could
+// be, or could yet move to.
+fn send_cancellation(cancellation: Cancellation, cluster: Cluster) -> List<Message> {
+  required = Set.of(cancellation.search.alternatives.flat_map(words => words))
+  servers_for(required, cluster).map(id => Message.to_server(id, :cancellation(cancellation)))
 }
 
 fn send_alternatives(search: Frozen<Search>, cluster: Cluster) -> List<Message> {
@@ -137,7 +146,7 @@ proof fn story_is_shared(
   if messages.size > 0 { story_is_shared(cluster, id, story, messages[1..], news) }
 }
 
-// A story visits the servers for its words, once each, and no others.
+// A story or a cancellation visits the servers for its words, once each, and no others.
 fn servers_for(words: Set<Word>, cluster: Cluster) -> Set<ServerId> {
   claim every word in words { result.has(cluster.home_of(word)) }
   claim every id in result {

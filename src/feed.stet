@@ -1,11 +1,14 @@
-// Reads a feed, which lists searches and stories in the order that they happen:
+// Reads a feed, which lists searches, stories and cancellations in the order that they happen:
 //
 //     # A comment
 //     search amal: port (strike OR walkout) -football
 //     story: Port workers vote to strike
+//     cancel: amal
 import unicode
 import ./alternative { AlternativeId }
-import ./news { Item, Search, Story, StoryNumber, is_match, is_numbered }
+import ./news {
+  Cancellation, Cancellations, Item, Search, Story, StoryNumber, is_match, is_numbered,
+}
 import ./prefixes
 import ./query
 import ./words { Word }
@@ -14,6 +17,7 @@ pub type Feed {
   pub readonly items: List<Item> = [],
   pub readonly stories: List<Frozen<Story>> = [],
   pub readonly searches: Map<Text, Frozen<Search>> = Map(),  // by name
+  pub readonly cancellations: Cancellations = Map(),         // in the feed's order
   // How the first search that required each word spelled it, since a standard spelling can look
   // wrong to a reader.
   pub readonly spellings: Map<Word, Text> = Map(),
@@ -40,6 +44,12 @@ pub type Feed {
     }
   }
 
+// Returns the number of the last story that the search follows, which is the feed's last unless it
+// was cancelled.
+pub fn Feed.last_story_for(self, search: Text) -> StoryNumber {
+  @cancellations.get(search)?.after else @stories.size
+}
+
 pub spec fn Feed.has_alternative(self, id: AlternativeId) -> Bool {
   @searches.get(id.search) is some(search) and id.index < search.alternatives.size
 }
@@ -50,7 +60,7 @@ pub spec fn search_count(items: [Item], name: Text) -> Int {
   items.count(item => item is :search(search) and search.name == name)
 }
 
-// The item is the story after story `latest`, or a search that was saved then.
+// The item is the story after story `latest`, or a search that was saved or cancelled then.
 pub spec fn is_listed(
   item: Item,
   latest: Int,
@@ -62,6 +72,7 @@ pub spec fn is_listed(
     :search(search) => search.saved_after == latest
       and searches.get(search.name) is some(listed)
       and identical(search, listed)
+    :cancellation(cancellation) => cancellation.after == latest
   }
 }
 
@@ -70,7 +81,7 @@ const joining_word_message =
 
 pub table Problem   | message: Str {
   not_utf8          | "the line isn't UTF-8"
-  unknown_line      | "expected `story: HEADLINE` or `search NAME: WORDS`"
+  unknown_line      | "expected `story: HEADLINE`, `search NAME: WORDS` or `cancel: NAME`"
   repeated_name     | "an earlier search has this name"
   not_one_word      | "a term is one word, with no punctuation or symbol but a plain - before it"
   joining_word      | joining_word_message
@@ -83,6 +94,9 @@ pub table Problem   | message: Str {
   nested_brackets   | "brackets can't be nested"
   too_many          | "a search can have at most 64 alternatives, with its brackets multiplied out"
   contradiction     | "a search can't both require and exclude a word"
+  not_one_name      | "`cancel:` must be followed by exactly one search's name"
+  unknown_name      | "no earlier search has this name, which must be written just as it was saved"
+  already_cancelled | "this search is already cancelled"
 }
 
 pub data InvalidLine { line_number: Int, problem: Problem }
@@ -104,6 +118,7 @@ fn Feed.add_line(edit self, bytes: [u8]) {
   match terms(label) {
     ["story"] => @add_story(trim(text))
     ["search", name] => @add_search(name, text)
+    ["cancel"] => @cancel(text)
     else => fail Problem.unknown_line
   }
 }
@@ -137,6 +152,15 @@ fn Feed.add_search(edit self, name: Str, text: Str) {
   search = Frozen.of(Search { name, alternatives, excluded, saved_after: @stories.size })
   @searches[name] = search
   @items.push(:search(search))
+}
+
+fn Feed.cancel(edit self, text: Str) {
+  [name] = terms(text) else fail Problem.not_one_name
+  search = @searches.get(name) else fail Problem.unknown_name
+  if @cancellations.has(name) { fail Problem.already_cancelled }
+  cancellation = Cancellation { search, after: @stories.size }
+  @cancellations[name] = cancellation
+  @items.push(:cancellation(cancellation))
 }
 
 fn contradicts(required: [Word], excluded: Set<Word>) -> Bool {

@@ -222,9 +222,51 @@ test "the limit counts what brackets multiply out to, and isn't slow to refuse" 
   expect_problem(:too_many, ["c OR{pair.repeat(6)}", "(a{" OR a".repeat(64)})", pair.repeat(100)])
 }
 
+test "a cancellation has the latest story's number, and takes none of its own" {
+  feed = parse("search a: x\nsearch b: x\nsearch c: x\ncancel: b\nstory: x\ncancel: a\nstory: x")
+  expect feed.cancellations.map((name, cancellation) => "{name} {cancellation.after}")
+    == ["b 0", "a 1"]
+  expect feed.stories.map(story => story.number) == [1, 2]
+  expect ["a", "b", "c"].map(name => feed.last_story_for(name)) == [1, 0, 2]
+}
+
+test "spaces and direction marks around a cancelled name are ignored" {
+  gap = each("", " \t", "\u{200f}", "\u{200f} \u{200e}", "\u{a0}\u{2067}\u{61c}")
+  expect parse("search أمل: مطر\n{gap}cancel{gap}:{gap}أمل{gap}\r\n").cancellations.keys()
+    == ["أمل"]
+}
+
+test "a cancellation names one earlier search, just as it was saved" {
+  expect problem_with("cancel: first") is none
+  expect problem_with("cancel:{each("", " \u{200f} ", " first first", " first b")}")
+    == :not_one_name
+  expect problem_with("cancel: {each("First", "fírst", "first:", "first,", "rain")}")
+    == :unknown_name
+  expect problem_with("cancel: later\nsearch later: snow") == :unknown_name
+  expect problem_with(each("cancel first", "cancel first:", "Cancel: first")) == :unknown_line
+  expect parse("search أمل: مطر\ncancel: امل") fails InvalidLine {
+    line_number: 2,
+    problem: :unknown_name,
+  }
+}
+
+test "a search is only cancelled once, and its name stays taken" {
+  cancelled = "search a: rain\ncancel: a\n"
+  expect parse(cancelled + "cancel: a") fails InvalidLine {
+    line_number: 3,
+    problem: :already_cancelled,
+  }
+
+  expect parse(cancelled + "search a: snow") fails InvalidLine {
+    line_number: 3,
+    problem: :repeated_name,
+  }
+}
+
 test "a damaged feed is read or refused" (position: u16, new_byte: u8?) {
-  var input = copy "# Monday\nsearch amal: (مطر OR a) b OR c -snow\nstory: مطر today\n".bytes
+  var input =
+    copy "# Monday\nsearch amal: (مطر OR a) b OR c -snow\nstory: مطر today\ncancel: amal\n".bytes
   index = Int(position) % input.size
   if new_byte is some(byte) { input[index] = byte } else { input.truncate(index) }
-  _ = parse(input) catch e { expect 1 <= e.line_number <= 4 }
+  _ = parse(input) catch e { expect 1 <= e.line_number <= 5 }
 }

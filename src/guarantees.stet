@@ -16,9 +16,7 @@ pub proof fn settled_matches_are_a_single_servers(room: Newsroom) {
   claim if room.outcome() returns outcome { audit.is_all_right(room.feed, outcome) }
 
   if room.outcome() returns outcome {
-    prove every _, search in room.feed.searches {
-      audit.is_right(search, room.feed.stories, outcome)
-    } by {
+    prove every _, search in room.feed.searches { audit.is_right(search, room.feed, outcome) } by {
       expected = matches_between(search, room.feed.stories, search.saved_after, Int.max_value())
       newsroom.told_of(room, search, 0)
       prove every index in 0..search.alternatives.size {

@@ -676,6 +676,35 @@ test "so does an alternative that requires no word, or one that's excluded" with
   )
 }
 
+test "so does a cancellation that doesn't name one running search" with scenarios {
+  expect_refusal(
+    ["search Amal: port", "story: Port reopens", "cancel: amal", "search amal: strike"],
+    "line 3: no earlier search has this name, which must be written just as it was saved",
+  )
+  expect_refusal(
+    ["search amal: port", "cancel: amal", "story: Port reopens", "cancel: amal"],
+    "line 4: this search is already cancelled",
+  )
+  expect_refusal(
+    ["search amal: port", "search omar: strike", "cancel: amal omar"],
+    "line 3: `cancel:` must be followed by exactly one search's name",
+  )
+}
+
+test "so does a search that takes a cancelled one's name" with scenarios {
+  expect_refusal(
+    ["search amal: port", "story: Port reopens", "cancel: amal", "", "search amal: port strike"],
+    "line 5: an earlier search has this name",
+  )
+}
+
+test "so does an unknown line, and the message shows each form" with scenarios {
+  expect_refusal(
+    ["search amal: port", "cancel amal"],
+    "line 2: expected `story: HEADLINE`, `search NAME: WORDS` or `cancel: NAME`",
+  )
+}
+
 test "the window and the hot count decide what moves" with scenarios {
   with_tool(() => {
     expect run_command("rain.txt --hot 6").stdout.contains("Moves\n  none\n")

@@ -29,8 +29,11 @@ fn has_no_repeats(words: [Word]) -> Bool {
 // since no node may know it until the feed gets there.
 pub data Cancellation { search: Frozen<Search>, after: StoryNumber }
 
+// All of a feed's cancellations, by the search's name. No node has these either.
+pub type Cancellations = Map<Text, Cancellation>
+
 // Several nodes hold the same story or search, and none of them changes it.
-pub type Item = story(Frozen<Story>) | search(Frozen<Search>)
+pub type Item = story(Frozen<Story>) | search(Frozen<Search>) | cancellation(Cancellation)
 
 pub spec fn has_all(story: Story, words: [Word]) -> Bool {
   every word in words { story.words.has(word) }
