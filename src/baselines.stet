@@ -4,10 +4,10 @@ import ./history { History }
 import ./outcome { Outcome }
 import ./words { Word }
 
-// A single server compares each alternative with every story after its search.
+// A single server compares each alternative with every story that its search follows.
 pub fn on_single_server(feed: Feed) -> Int {
   feed.searches.values().sum(search => {
-    search.alternatives.size * (feed.stories.size - search.saved_after)
+    search.alternatives.size * (feed.last_story_for(search.name) - search.saved_after)
   })
 }
 
@@ -25,7 +25,8 @@ pub fn without_moves(feed: Feed, outcome: Outcome) -> Int {
   for id, word in outcome.first_words {
     history = histories[word]
     saved_after = feed.searches[id.search].saved_after
-    comparisons += history.stories.size - history.position_after(saved_after)
+    last_story = feed.last_story_for(id.search)
+    comparisons += history.position_after(last_story) - history.position_after(saved_after)
   }
 
   comparisons

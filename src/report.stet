@@ -21,7 +21,9 @@ pub fn render(feed: Feed, run: Run, differences: [Difference], is_brief: Bool = 
     sections.push(alternatives_section(feed, run.outcome))
   }
 
-  sections.append([moves_section(feed, run.outcome), comparisons_section(feed, run.outcome)])
+  sections.push(moves_section(feed, run.outcome))
+  if not feed.cancellations.is_empty() { sections.push(cancelled_section(feed)) }
+  sections.push(comparisons_section(feed, run.outcome))
   if not is_brief {
     sections.append([crashes_section(run), packets_section(run)])
   }
@@ -78,6 +80,11 @@ fn moves_section(feed: Feed, outcome: Outcome) -> Text {
   })
 
   section("Moves", ["after story", "search", "word (recent count)"], rows)
+}
+
+fn cancelled_section(feed: Feed) -> Text {
+  rows = feed.cancellations.map((name, cancellation) => row(["{cancellation.after}", name]))
+  section("Cancelled", ["after story", "search"], rows)
 }
 
 fn comparisons_section(feed: Feed, outcome: Outcome) -> Text {
