@@ -1,3 +1,4 @@
+import ./alternative { AlternativeId }
 import ./filing { Policy }
 import ./model { World }
 import ./network { PacketFaults }
@@ -21,4 +22,26 @@ test "a single server compares each alternative with each later story, even a re
   news =
     feed.parse("story: a\nsearch amal: a OR (a OR b) c OR a\nstory: a\nsearch omar: b\nstory: b")
   expect on_single_server(news) == 4 * 2 + 1
+}
+
+test "both count only the stories between saving and cancelling" {
+  news = feed.parse("""
+    story: a b
+    search amal: a OR b
+    search omar: a
+    cancel: omar
+    story: a
+    story: c
+    cancel: amal
+    story: a b
+    """)
+
+  first_words: Map<AlternativeId, Word> = Map.of_pairs([
+    (AlternativeId { search: "amal", index: 0 }, "a"),
+    (AlternativeId { search: "amal", index: 1 }, "b"),
+    (AlternativeId { search: "omar", index: 0 }, "a"),
+  ])
+
+  expect on_single_server(news) == 2 * 2
+  expect without_moves(news, Outcome { first_words }) == 1
 }

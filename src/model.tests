@@ -36,11 +36,22 @@ pub data Choice { first: Term, second: Term? }
 pub type Part = word(Term) | brackets(Choice, Choice, Choice?)
 pub data Wording { first: Part, second: Part?, third: Part? }
 
-pub type Line = story(Mention, Mention?, Mention?) | search(Wording, Wording?, excluded: Term?)
+pub type Line =
+  | story(Mention, Mention?, Mention?)
+  | search(Wording, Wording?, excluded: Term?)
+  // This chooses one of the searches that are still running, if there are any.
+  | cancel(choice: u8)
+
 pub type Few = Int where 1 <= it <= 5
 pub data World { lines: List<Line>, servers: Few, window: Few, hot: Few }
 
-data Saved { name: Text, wordings: List<Wording>, excluded: List<Text>, saved_after: Size }
+data Saved {
+  name: Text,
+  wordings: List<Wording>,
+  excluded: List<Text>,
+  saved_after: Size,
+  cancelled_after: Size? = none,
+}
 
 fn Term.word(self) -> Text {
   if @has_article { "ال" + @topic.word } else { @topic.word }
@@ -126,6 +137,14 @@ fn World.contents(self) -> (List<List<Text>>, List<Saved>, Text) {
         text.add("search {name}: {typed}{excluded.map(word => " -{word}").join("")}\n")
         searches.push(Saved { name, wordings, excluded, saved_after: stories.size })
       }
+      :cancel(choice) => {
+        running =
+          List.filled_by(searches.size, at => at).filter(at => searches[at].cancelled_after is none)
+        if running.is_empty() { continue }
+        edit search = searches[running[Int(choice) % running.size]]
+        text.add("cancel: {search.name}\n")
+        search.cancelled_after = stories.size
+      }
     }
   }
 
@@ -139,9 +158,11 @@ pub fn World.cluster(self) -> Cluster {
 }
 
 pub fn World.expected(self) -> Outcome {
-  (stories, searches, _) = @contents()
+  (all_stories, searches, _) = @contents()
   var expected = Outcome { comparisons: List.filled(@servers, 0) }
   for search in searches.sorted_by(saved => saved.name[..]) {
+    // For a search that's cancelled, it's as if the feed had ended there.
+    stories = all_stories[..search.cancelled_after else all_stories.size]
     for number in search.saved_after + 1..=stories.size {
       if search.fits(stories[number - 1]) {
         expected.matches.get_or_insert(search.name, []).push(number)
@@ -202,6 +223,7 @@ pub fn busy_world(seed: Int) -> World {
   for _ in 0..200 {
     if rng.below(12) == 0 { breaking = any_topic(edit rng) }
     lines.push(if rng.below(8) == 0 { any_search(edit rng) } else { any_story(breaking, edit rng) })
+    if rng.below(20) == 0 { lines.push(:cancel(u8(rng.below(256)))) }
   }
 
   World { lines, servers: 2 + rng.below(4), window: 2 + rng.below(4), hot: 1 + rng.below(3) }

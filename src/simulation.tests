@@ -33,6 +33,29 @@ test "nor do they on a long feed, where crashes interrupt moves" {
   expect run_world(world, faults).outcome == world.expected()
 }
 
+// This compares two runs, so it doesn't rely on the model.
+test "a cancellation ends its own search's matches and moves, and changes no other's" {
+  seed = each(0..6)
+  world = busy_world(seed)
+  news = world.feed()
+  faults = faults_of(seed, 30, 20, 10, 10)
+  cancelled = run_world(world, faults).outcome
+  expect news.cancellations.size >= 3
+  for name, cancellation in news.cancellations {
+    others = news.items.filter(item => not (item is :cancellation(it) and it.search.name == name))
+    kept = run(others, world.cluster(), faults).outcome
+    for search, _ in news.searches {
+      expect cancelled.matches_of(search)
+        == kept.matches_of(search).filter(story => search != name or story <= cancellation.after)
+    }
+
+    expect cancelled.first_words == kept.first_words
+    expect cancelled.moves == kept.moves.filter(
+      move => move.alternative.search != name or move.after <= cancellation.after
+    )
+  }
+}
+
 test "the faults that were asked for happen" {
   result = run_world(busy_world(1), faults_of(1, 20, 20, 2, 30))
   expect result.crashes.size == 30
