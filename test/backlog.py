@@ -37,3 +37,12 @@ for queue, lines in FEEDS.items():
     for faults in ["--delay 1000", "--loss 100", "--loss 95 --duplicates 100"]:
         slow = cpu_seconds(f"--servers 16 --crashes 0 {faults}")
         assert slow < MAX_SLOWDOWN * calm, f"{queue}, {faults}: {slow:.1f} s, not {calm:.1f} s"
+
+# Nor does a cancellation cost a pass over all the other searches that are filed under its word.
+saved = searches("a", "storm town{}")
+seconds = []
+for lines in [saved, saved + [f"cancel: a{n}" for n in range(SIZE)]]:
+    with open("feed", "w") as feed:
+        feed.write("\n".join(lines + stories("storm", 1)))
+    seconds.append(cpu_seconds("--servers 1 --crashes 0 --loss 0"))
+assert seconds[1] < MAX_SLOWDOWN * seconds[0], f"cancelling: {seconds[1]:.1f} s, not {seconds[0]:.1f} s"

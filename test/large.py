@@ -20,6 +20,7 @@ PREFIXES = [a + b for a in ["", "و", "ف"] for b in ["", "ب", "ك", "لـ", "�
 rng = random.Random(1)
 stories_with = collections.defaultdict(list)
 searches = {}
+cancelled_after = {}
 
 
 # Returns a search's text, its alternatives and the word that it excludes.
@@ -50,13 +51,24 @@ def write_feed(feed):
         feed.write(f"story: {' '.join(written)}\n")
         for word in set(words):
             stories_with[word].append(number)
+        if rng.random() < SEARCHES / STORIES / 4:
+            name = f"reader{rng.randrange(len(searches))}"
+            if name not in cancelled_after:
+                cancelled_after[name] = number
+                feed.write(f"cancel: {name}\n")
 
 
-def expected_matches(alternatives, excluded, saved_after):
+def followed(name):
+    return range(searches[name][2] + 1, cancelled_after.get(name, STORIES) + 1)
+
+
+def expected_matches(name):
+    alternatives, excluded, _ = searches[name]
+    numbers = followed(name)
     found = set()
     for first, *others in alternatives:
         found |= set(stories_with[first]).intersection(*(stories_with[w] for w in others))
-    return sorted(n for n in found.difference(stories_with[excluded]) if n > saved_after)
+    return sorted(n for n in found.difference(stories_with[excluded]) if n in numbers)
 
 
 def with_count(word, as_of):
@@ -64,13 +76,13 @@ def with_count(word, as_of):
     return word, bisect.bisect(numbers, as_of) - bisect.bisect(numbers, as_of - WINDOW)
 
 
-# Returns the rows of the report's matches, alternatives, moves and comparisons.
+# Returns the rows of the report's matches, alternatives, moves, cancellations and comparisons.
 def run(options):
     command = [os.environ["PROGRAM"], "feed", f"--window={WINDOW}", "--hot=20", *options.split()]
     report = subprocess.run(command, check=True, stdout=subprocess.PIPE, encoding="utf-8").stdout
     return [
         [re.split("  +", line.strip()) for line in section.splitlines()[2:]]
-        for section in report.split("\n\n")[1:5]
+        for section in report.split("\n\n")[1:6]
     ]
 
 
@@ -78,11 +90,12 @@ with open("feed", "w", encoding="utf-8") as feed:
     write_feed(feed)
 
 stormy = run("--servers 8 --crashes 40 --loss 30 --duplicates 20 --delay 20")
-matches, alternatives, moves, comparisons = stormy
+matches, alternatives, moves, cancelled, comparisons = stormy
+assert cancelled == [[str(after), name] for name, after in cancelled_after.items()]
 assert [name for name, _, _ in matches] == list(searches)
 required, filed_under = {}, {}
 for name, first_word, listed in matches:
-    assert listed == (" ".join(map(str, expected_matches(*searches[name]))) or "none"), name
+    assert listed == (" ".join(map(str, expected_matches(name))) or "none"), name
     own = searches[name][0]
     if len(own) == 1:
         required[name], filed_under[name] = own[0], first_word
@@ -102,11 +115,12 @@ for after, name, change in moves:
     old, new = with_count(filed_under[name], int(after)), with_count(change.split()[4], int(after))
     assert change == "from %s (%d) to %s (%d)" % (old + new), (name, after)
     assert new[1] < old[1] and new[0] in required[name], (name, after)
+    assert int(after) in followed(name.split()[0]), (name, after)
     filed_under[name] = new[0]
 
 total, without_moves, single_server = (int(count) for _, count in comparisons[-3:])
 assert total < without_moves < single_server
-assert single_server == sum(len(own) * (STORIES - after) for own, _, after in searches.values())
+assert single_server == sum(len(searches[name][0]) * len(followed(name)) for name in searches)
 
 alone = run("--servers 1 --crashes 0 --loss 0")
-assert alone[:3] == stormy[:3] and alone[3][-3:] == comparisons[-3:]
+assert alone[:4] == stormy[:4] and alone[4][-3:] == comparisons[-3:]
