@@ -47,6 +47,7 @@ pub type Feed {
 // Returns the number of the last story that the search follows, which is the feed's last unless it
 // was cancelled.
 pub fn Feed.last_story_for(self, search: Text) -> StoryNumber {
+  if @cancellations.is_empty() { return @stories.size }  // This saves hashing the name.
   @cancellations.get(search)?.after else @stories.size
 }
 

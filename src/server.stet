@@ -261,8 +261,8 @@ fn Server.shelve(edit self, take filing: Filing, edit out: List<Message>) {
     }
   }
 
-  edit shelf = @shelves.get_or_insert(filing.word, Shelf {})
-  cancelled_after = @cancelled_after.get(filing.alternative.search.name)
+  cancelled_after = @cancellation_of(filing.alternative.search.name)
+  edit shelf = @shelves.get_or_insert_by(filing.word, () => Shelf {})
   progress = filing.catch_up(shelf.history, @cluster.policy, cancelled_after else Int.max_value())
   @comparisons += progress.comparisons
   prove every news: News, duty: Duty {
@@ -282,6 +282,13 @@ fn Server.shelve(edit self, take filing: Filing, edit out: List<Message>) {
   } else if cancelled_after is none {
     shelf.filings.push(filing)
   }
+}
+
+// Returns the story that the search was cancelled after, if this server has heard that it was.
+fn Server.cancellation_of(self, search: Text) -> StoryNumber? {
+  // This runs for each comparison, so skip the hash.
+  if @cancelled_after.is_empty() { return none }
+  @cancelled_after.get(search)
 }
 
 fn report_matches(search: Text, matches: [StoryNumber], edit out: List<Message>) {
