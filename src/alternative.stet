@@ -37,6 +37,8 @@ pub spec fn reports_between(
   after: Int,
   through: Int,
 ) -> [StoryNumber] {
+  claim every number in result { number <= through }
+
   last = stories.last() else return []
   earlier = reports_between(alternative, stories[..stories.size - 1], after, through)
   if after < last.number <= through and is_reported_by(alternative, last) {

@@ -1,8 +1,9 @@
 // The rules that the news desk follows. It sends out the feed, and collects what the servers
 // report. It doesn't decide where a search is filed, or use that to route a story.
 import ./alternative { Alternative, AlternativeId }
+import ./cutoffs
 import ./duties { Duty }
-import ./news { Cancellation, Item, News, Search, Story, StoryNumber, is_numbered }
+import ./news { Cancellation, Cancellations, Item, News, Search, Story, StoryNumber, is_numbered }
 import ./protocol { Cluster, Message, Move, ServerId, ToDesk }
 import ./words { Word }
 
@@ -41,6 +42,19 @@ pub fn Desk.publish(edit self, item: Item) -> List<Message> {
     duties.of_messages(result, duty, news) == duties.of_item(item, duty, news)
   }
 
+  // A cancellation goes to every server that could hold its search.
+  claim if item is :cancellation(cancellation) {
+    every id: ServerId {
+      if @cluster.could_hold(id, cancellation.search) {
+        any message in result { message.cancels(id, cancellation.search.name) }
+      }
+    }
+  }
+
+  claim every cancellations: Cancellations {
+    if cutoffs.allow_item(cancellations, item) { cutoffs.allow_messages(cancellations, result) }
+  }
+
   @items_published += 1
   match item {
     :story(story) => {
@@ -61,19 +75,44 @@ pub fn Desk.publish(edit self, item: Item) -> List<Message> {
       prove every news: News, id: ServerId {
         @cluster.is_share(id, search.saved_after, messages, search.saved_after, news)
       } by {
-        search_is_shared(@cluster, id, search.saved_after, messages, news)
+        no_story_is_due(@cluster, id, search.saved_after, messages, news)
       }
 
       messages
     }
-    :cancellation(cancellation) => send_cancellation(cancellation, @cluster)
+    :cancellation(cancellation) => {
+      messages = send_cancellation(cancellation, @cluster)
+      prove every news: News, id: ServerId {
+        @cluster.is_share(id, cancellation.after, messages, cancellation.after, news)
+      } by {
+        no_story_is_due(@cluster, id, cancellation.after, messages, news)
+      }
+
+      messages
+    }
   }
 }
 
 // The desk doesn't know where the alternatives are by now, so it tells each server where one could
 // be, or could yet move to.
 fn send_cancellation(cancellation: Cancellation, cluster: Cluster) -> List<Message> {
+  claim every message in result {
+    message is :to_server(id, :cancellation(sent))
+      and id < cluster.servers
+      and identical(sent, cancellation)
+  }
+
+  claim every id: ServerId {
+    if cluster.could_hold(id, cancellation.search) {
+      any message in result { message.cancels(id, cancellation.search.name) }
+    }
+  }
+
   required = Set.of(cancellation.search.alternatives.flat_map(words => words))
+  prove every words in cancellation.search.alternatives {
+    every word in words { required.has(word) }
+  }
+
   servers_for(required, cluster).map(id => Message.to_server(id, :cancellation(cancellation)))
 }
 
@@ -103,7 +142,7 @@ fn send_alternatives(search: Frozen<Search>, cluster: Cluster) -> List<Message> 
   messages
 }
 
-proof fn search_is_shared(
+proof fn no_story_is_due(
   cluster: Cluster,
   id: Int,
   latest: Int,
@@ -111,12 +150,13 @@ proof fn search_is_shared(
   news: [Frozen<Story>],
 ) {
   require every message in messages {
-    message is :to_server(_, :new_alternative(sent)) and sent.search.saved_after == latest
+    (message is :to_server(_, :new_alternative(sent)) and sent.search.saved_after == latest)
+      or (message is :to_server(_, :cancellation(sent)) and sent.after == latest)
   }
 
   claim cluster.is_share(id, latest, messages, latest, news)
 
-  if messages.size > 0 { search_is_shared(cluster, id, latest, messages[1..], news) }
+  if messages.size > 0 { no_story_is_due(cluster, id, latest, messages[1..], news) }
 }
 
 proof fn story_is_shared(

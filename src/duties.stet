@@ -2,10 +2,12 @@
 // twice. Each duty is with one message or one node at a time, and handling a message only passes it
 // on.
 import ./alternative { Alternative, AlternativeId, is_reported_by, reports_between }
+import ./cutoffs
 import ./filing { Filing }
 import ./lemmas
 import ./news {
-  Item, News, Search, Story, StoryNumber, has_all, is_match, is_numbered, stories_with,
+  Cancellations, Item, News, Search, Story, StoryNumber, has_all, is_match, is_numbered,
+  stories_with,
 }
 import ./protocol { Message, Question, ServerId, ToDesk, ToServer }
 
@@ -20,6 +22,12 @@ pub type Duty =
 pub spec fn Duty.is_reply_to(self, id: Int) -> Bool {
   (self is :answer(question) and question.asker == id)
     or (self is :send_latest(asker) and asker == id)
+}
+
+// The desk should hear this in the end, since it isn't of a story after the search was cancelled.
+pub spec fn Duty.is_wanted_report(self, cancellations: Cancellations) -> Bool {
+  self is :announce(_)
+    or (self is :tell(search, story) and cutoffs.allow_story(cancellations, search, story))
 }
 
 // Each function below says how many times something has the duty.

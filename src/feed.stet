@@ -22,12 +22,24 @@ pub type Feed {
   // wrong to a reader.
   pub readonly spellings: Map<Word, Text> = Map(),
 }
-  // The servers are sent `items`, and checked against `stories` and `searches`, so those agree.
+  // The servers are sent `items`, and checked against the other lists, so those agree.
   claim is_numbered(@stories) and story_count(@items) == @stories.size
-  claim every name, search in @searches { search.name == name }
+  claim every name, search in @searches {
+    search.name == name and search.saved_after <= @stories.size
+  }
   claim every name: Text { search_count(@items, name) == Int(@searches.has(name)) }
+  claim every name: Text {
+    cancellation_count(@items, name) == Int(@cancellations.has(name))
+  }
   claim every i, item in @items {
-    is_listed(item, story_count(@items[..i]), @stories, @searches)
+    is_listed(item, story_count(@items[..i]), @stories, @searches, @cancellations)
+  }
+
+  // Only a search that has been saved is cancelled.
+  claim every name, cancellation in @cancellations {
+    @searches.get(name) is some(search)
+      and identical(search, cancellation.search)
+      and search.saved_after <= cancellation.after <= @stories.size
   }
 
   // A story has just the words of its headline, as they're written and behind their prefixes.
@@ -61,12 +73,17 @@ pub spec fn search_count(items: [Item], name: Text) -> Int {
   items.count(item => item is :search(search) and search.name == name)
 }
 
+pub spec fn cancellation_count(items: [Item], name: Text) -> Int {
+  items.count(item => item is :cancellation(cancellation) and cancellation.search.name == name)
+}
+
 // The item is the story after story `latest`, or a search that was saved or cancelled then.
 pub spec fn is_listed(
   item: Item,
   latest: Int,
   stories: [Frozen<Story>],
   searches: Map<Text, Frozen<Search>>,
+  cancellations: Cancellations,
 ) -> Bool {
   match item {
     :story(story) => 0 <= latest < stories.size and identical(story, stories[latest])
@@ -74,6 +91,8 @@ pub spec fn is_listed(
       and searches.get(search.name) is some(listed)
       and identical(search, listed)
     :cancellation(cancellation) => cancellation.after == latest
+      and cancellations.get(cancellation.search.name) is some(listed)
+      and identical(cancellation, listed)
   }
 }
 

@@ -120,6 +120,17 @@ pub proof fn is_heard(word: Word, news: [Frozen<Story>], through: Int, number: I
   if news.size > 0 { is_heard(word, news[..news.size - 1], through, number) }
 }
 
+pub proof fn all_are_heard(word: Word, news: [Frozen<Story>], through: Int) {
+  require is_numbered(news)
+  claim every i, sent in news {
+    if i < through and sent.words.has(word) {
+      any story in stories_with(word, news, through) { story.number == i + 1 }
+    }
+  } by {
+    is_heard(word, news, through, i + 1)
+  }
+}
+
 proof fn quiet_stretch(word: Word, news: [Frozen<Story>], after: Int, through: Int) {
   claim if after <= through and every story in news {
     not (after < story.number <= through and story.words.has(word))

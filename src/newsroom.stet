@@ -5,11 +5,12 @@
 part proofs/newsroom
 
 import ./alternative { AlternativeId }
+import ./cutoffs
 import ./desk { Desk }
 import ./duties { Duty }
-import ./feed { Feed, search_count, story_count }
+import ./feed { Feed, cancellation_count, search_count, story_count }
 import ./lemmas
-import ./news { News, Search, Story, StoryNumber, is_numbered, matches_between }
+import ./news { Cancellations, News, Search, Story, StoryNumber, is_numbered, matches_between }
 import ./outcome { Outcome }
 import ./protocol { Cluster, Message, ServerId, ToDesk, ToServer, heard_after }
 import ./server { Server }
@@ -40,6 +41,26 @@ pub type Newsroom {
 
   // A question that came early isn't forgotten.
   claim every server in @servers { server.asks_if_behind() }
+
+  // A cancellation that has been sent out has reached each server that could hold its search, or is
+  // on its way there.
+  claim every name, cancellation in @feed.cancellations {
+    every id, server in @servers {
+      if cancellation_count(@feed.items[..@desk.items_published], name) > 0
+          and @desk.cluster.could_hold(id, cancellation.search) {
+        server.cancelled_after.has(name) or any message in @from_desk { message.cancels(id, name) }
+      }
+    }
+  }
+
+  // No filing, match or move goes past a cancellation.
+  claim every server in @servers { server.stops_at(@feed.cancellations, [], @feed.stories) }
+  claim cutoffs.allow_messages(@feed.cancellations, @from_desk)
+  claim cutoffs.allow_messages(@feed.cancellations, @from_servers)
+  claim every move in @desk.moves { cutoffs.allow_report(@feed.cancellations, :moved(move)) }
+  claim every name, cancellation in @feed.cancellations {
+    every story in @desk.matches_of(name) { story <= cancellation.after }
+  }
 
   // Each duty that the feed has brought so far is in one place, or has been done once.
   claim every duty: Duty {
@@ -98,6 +119,7 @@ pub fn Newsroom.deliver_from_desk(edit self, id: ServerId) {
   :to_server(_, request) = copy @from_desk[at] else panic("it is for a server")
   proof desk_message_arrives(self, at, id, request)
   proof is_expected(self, id, request)
+  proof is_ready(self, id, heard_after(request, @servers[id].heard_through), @from_desk.without(at))
   _ = @from_desk.remove(at)
   @from_servers.append(replies(edit @servers, id, request))
 }
@@ -110,6 +132,7 @@ pub fn Newsroom.deliver_from_servers(edit self, at: Size) {
   match @from_servers.remove(at) {
     :to_server(id, request) => {
       proof is_expected(before, id, request)
+      proof is_ready(before, id, @servers[id].heard_through, @from_desk)
       @from_servers.append(replies(edit @servers, id, request))
     }
     :to_desk(report) => {
@@ -132,6 +155,19 @@ fn replies(edit servers: List<Server>, id: ServerId, request: ToServer) -> List<
       servers_duties(servers, duty, news) + duties.of_messages(result, duty, news)
         == servers_duties(old servers, duty, news)
           + duties.of_request(server.id, request, duty, news)
+    }
+  }
+
+  claim every news: News, cancellations: Cancellations {
+    server = (old servers)[id]
+    if is_numbered(news)
+        and server.has_heard(news)
+        and server.can_receive(request, news)
+        and server.is_ready_for(heard_after(request, server.heard_through), cancellations)
+        and server.stops_at(cancellations, [], news)
+        and cutoffs.allow_request(cancellations, request) {
+      servers[id].stops_at(cancellations, [], news)
+        and cutoffs.allow_messages(cancellations, result)
     }
   }
 

@@ -3,7 +3,7 @@
 import fnv
 import ./alternative { Alternative, AlternativeId }
 import ./filing { Filing, Policy }
-import ./news { Cancellation, Story, StoryNumber, is_numbered, true_count }
+import ./news { Cancellation, Search, Story, StoryNumber, is_numbered, true_count }
 import ./words { Word }
 
 pub type ServerId = Size
@@ -34,6 +34,13 @@ pub spec fn Cluster.is_quiet(
   }
 }
 
+// Server `id` is responsible for a word that some alternative of the search requires.
+pub spec fn Cluster.could_hold(self, id: Int, search: Search) -> Bool {
+  any required in search.alternatives {
+    any word in required { @home_of(word) == id }
+  }
+}
+
 pub type Message = to_server(ServerId, ToServer) | to_desk(ToDesk)
 
 pub fn Message.is_for(self, id: Int) -> Bool { self is :to_server(to, _) and to == id }
@@ -41,6 +48,10 @@ pub fn Message.is_for(self, id: Int) -> Bool { self is :to_server(to, _) and to 
 pub spec fn Message.carries(self, id: AlternativeId) -> Bool {
   (self is :to_server(_, :new_alternative(alternative)) and alternative.id() == id)
     or (self is :to_server(_, :handover(filing)) and filing.alternative.id() == id)
+}
+
+pub spec fn Message.cancels(self, id: Int, search: Text) -> Bool {
+  self is :to_server(to, :cancellation(sent)) and to == id and sent.search.name == search
 }
 
 pub type ToServer =

@@ -11,17 +11,19 @@
 //
 // When a search is cancelled after story N, every server that could hold one of its alternatives
 // hears of that before any later story, and remembers it. An alternative that's on the move then
-// still deals with the stories up to N, so what it does never depends on which message came first.
+// still deals with the stories up to N before it's dropped, so what it does never depends on which
+// message came first.
 //
 // The claims here are about one message. newsroom.stet proves that their conditions always hold.
 part server_specs, proofs/server
 
 import ./alternative { AlternativeId }
+import ./cutoffs
 import ./duties { Duty }
 import ./filing { Filing }
 import ./history { History }
 import ./lemmas
-import ./news { News, Story, StoryNumber, is_numbered, stories_with }
+import ./news { Cancellations, News, Story, StoryNumber, is_numbered, stories_with }
 import ./protocol {
   Answer, Cluster, CountedWord, Message, Move, Question, ServerId, ToServer, heard_after,
 }
@@ -33,7 +35,8 @@ pub type Server {
   pub readonly heard_through: StoryNumber = 0,  // No story up to this one is still on its way here.
   shelves: Map<Word, Shelf> = Map(),
   reviews: Map<AlternativeId, Review> = Map(),
-  cancelled_after: Map<Text, StoryNumber> = Map(),  // by the search's name
+  pub readonly cancelled_after: Map<Text, StoryNumber> = Map(),  // by the search's name
+  dropped: ProofOnly<List<Filing>>,
   early_questions: Heap<Question> = Heap(),  // These are about stories after `heard_through`.
   is_asking_desk: Bool = false,
   pub readonly comparisons: Int = 0,
@@ -70,8 +73,9 @@ pub fn Server.new(id: ServerId, cluster: Cluster) -> Server {
   }
 
   claim every news: News, duty: Duty { result.duties([], duty, news) == 0 }
+  claim every news: News, cancellations: Cancellations { result.stops_at(cancellations, [], news) }
 
-  Server { id, cluster }
+  Server { id, cluster, dropped: proof_only([]) }
 }
 
 fn Server.is_home_of(self, word: Str) -> Bool { @cluster.home_of(word) == @id }
@@ -98,6 +102,24 @@ pub fn Server.handle(edit self, message: ToServer, edit out: List<Message>) {
         and (old self).is_sound(old out, news)
         and (old self).can_receive(message, news) {
       @has_heard(news) and @is_sound(out, news)
+    }
+  }
+
+  // It remembers each cancellation, and if those come in time, it goes past none of them.
+  claim every name: Text {
+    @cancelled_after.has(name)
+      == ((old @cancelled_after).has(name)
+        or (message is :cancellation(sent) and sent.search.name == name))
+  }
+
+  claim every news: News, cancellations: Cancellations {
+    if is_numbered(news)
+        and (old self).has_heard(news)
+        and (old self).can_receive(message, news)
+        and (old self).is_ready_for(@heard_through, cancellations)
+        and (old self).stops_at(cancellations, old out, news)
+        and cutoffs.allow_request(cancellations, message) {
+      @stops_at(cancellations, out, news)
     }
   }
 
@@ -165,6 +187,15 @@ fn Server.add_story(edit self, story: Frozen<Story>, edit out: List<Message>) {
     }
   }
 
+  claim every news: News, cancellations: Cancellations {
+    if (old self).has_heard(news)
+        and @cluster.is_in_turn(@id, old @heard_through, :story(story), news)
+        and (old self).is_ready_for(story.number, cancellations)
+        and (old self).stops_at(cancellations, old out, news) {
+      @stops_at(cancellations, out, news)
+    }
+  }
+
   proof lemmas.next_story(@cluster, @id, @heard_through, story)
   @heard_through = story.number
   for word in story.words {
@@ -173,6 +204,15 @@ fn Server.add_story(edit self, story: Frozen<Story>, edit out: List<Message>) {
           and @cluster.is_in_turn(@id, old @heard_through, :story(story), news)
           and (old self).holds_none_twice(old out, news) {
         @duties(out, duty, news) == (old self).duties(old out, duty, news)
+      }
+    }
+
+    invariant every news: News, cancellations: Cancellations {
+      if (old self).has_heard(news)
+          and @cluster.is_in_turn(@id, old @heard_through, :story(story), news)
+          and (old self).is_ready_for(story.number, cancellations)
+          and (old self).stops_at(cancellations, old out, news) {
+        @stops_at(cancellations, out, news)
       }
     }
 
@@ -204,6 +244,12 @@ fn Server.add_to_shelf(edit self, word: Word, story: Frozen<Story>, edit out: Li
   }
 
   claim every other: Word { @has_gained(old self, other, story, other == word) }
+  claim every news: News, cancellations: Cancellations {
+    if @is_current(word, cancellations, news)
+        and (old self).stops_at(cancellations, old out, news) {
+      @stops_at(cancellations, out, news)
+    }
+  }
 
   edit shelf = @shelves.get_or_insert(word, Shelf {})
   shelf.history.add(story)
@@ -220,6 +266,12 @@ fn Server.add_to_shelf(edit self, word: Word, story: Frozen<Story>, edit out: Li
     }
 
     invariant every other: Word { @has_gained(old self, other, story, other == word) }
+    invariant every news: News, cancellations: Cancellations {
+      if @is_current(word, cancellations, news)
+          and (old self).stops_at(cancellations, old out, news) {
+        @stops_at(cancellations, out, news)
+      }
+    }
 
     // This is the alternative's only copy, so a review of it won't replace another.
     proof review_holds_alternative(self, out, filing.alternative.id())
@@ -261,6 +313,14 @@ fn Server.shelve(edit self, take filing: Filing, edit out: List<Message>) {
     }
   }
 
+  claim every news: News, cancellations: Cancellations {
+    if (old self).is_current((old filing).word, cancellations, news)
+        and (old self).stops_at(cancellations, old out, news)
+        and cutoffs.allow_filing(cancellations, old filing) {
+      @stops_at(cancellations, out, news)
+    }
+  }
+
   cancelled_after = @cancellation_of(filing.alternative.search.name)
   edit shelf = @shelves.get_or_insert_by(filing.word, () => Shelf {})
   progress = filing.catch_up(shelf.history, @cluster.policy, cancelled_after else Int.max_value())
@@ -276,11 +336,27 @@ fn Server.shelve(edit self, take filing: Filing, edit out: List<Message>) {
     duties.catching_up(old filing, filing, @heard_through, duty, news)
   }
 
+  prove every news: News, cancellations: Cancellations {
+    if (old self).is_current(filing.word, cancellations, news)
+        and (old self).stops_at(cancellations, old out, news)
+        and cutoffs.allow_filing(cancellations, old filing) {
+      cutoffs.allow_filing(cancellations, filing)
+        and (progress.needs_review
+          or cancelled_after is none
+          or cutoffs.allow_dropping(cancellations, filing, news))
+    }
+  } by {
+    lemmas.heard_no_further(filing.word, news, @heard_through)
+    lemmas.all_are_heard(filing.word, news, @heard_through)
+  }
+
   report_matches(filing.alternative.search.name, progress.matches, edit out)
   if progress.needs_review {
     @start_review(filing, :hot_word, edit out)
   } else if cancelled_after is none {
     shelf.filings.push(filing)
+  } else {
+    @dropped = proof_only(@dropped + [filing])
   }
 }
 
@@ -301,6 +377,13 @@ fn report_matches(search: Text, matches: [StoryNumber], edit out: List<Message>)
       == duties.of_messages(old out, duty, news) + duties.of_matches(search, matches, duty)
   }
 
+  claim every cancellations: Cancellations {
+    if cutoffs.allow_messages(cancellations, old out)
+        and every story in matches { cutoffs.allow_story(cancellations, search, story) } {
+      cutoffs.allow_messages(cancellations, out)
+    }
+  }
+
   for story in matches { out.push(:to_desk(:matched(search, story))) }
 }
 
@@ -316,6 +399,13 @@ fn Server.start_review(edit self, take filing: Filing, reason: Reason, edit out:
 
   claim every news: News {
     if (old self).is_sound(old out, news) { @is_sound(out, news) }
+  }
+
+  claim every news: News, cancellations: Cancellations {
+    if (old self).stops_at(cancellations, old out, news)
+        and cutoffs.allow_filing(cancellations, old filing) {
+      @stops_at(cancellations, out, news)
+    }
   }
 
   alternative = filing.alternative.id()
@@ -347,6 +437,10 @@ fn Server.answer_questions(edit self, edit out: List<Message>) {
 
   claim every news: News {
     if (old self).has_heard(news) and (old self).is_sound(old out, news) { @is_sound(out, news) }
+  }
+
+  claim every news: News, cancellations: Cancellations {
+    if (old self).stops_at(cancellations, old out, news) { @stops_at(cancellations, out, news) }
   }
 
   while @early_questions.peek() is some(first) and first.as_of <= @heard_through {
@@ -397,6 +491,10 @@ fn Server.add_answer(edit self, answer: Answer, edit out: List<Message>) {
         and @cluster.is_sound_request(@id, :answer(answer), news) {
       @is_sound(out, news)
     }
+  }
+
+  claim every news: News, cancellations: Cancellations {
+    if (old self).stops_at(cancellations, old out, news) { @stops_at(cancellations, out, news) }
   }
 
   var review =

@@ -49,10 +49,53 @@ pub spec fn Server.can_receive(self, message: ToServer, news: [Frozen<Story>]) -
     or @cluster.is_sound_request(@id, message, news)
 }
 
-// How many times the server has the duty, or has passed it on in `sent`.
+// Nothing that the server holds or has sent goes past a cancellation, and it has dropped no
+// alternative short of one.
+pub spec fn Server.stops_at(
+  self,
+  cancellations: Cancellations,
+  sent: [Message],
+  news: [Frozen<Story>],
+) -> Bool {
+  cutoffs.allow_messages(cancellations, sent)
+    and (every name, after in @cancelled_after {
+      cancellations.get(name) is some(listed) and after == listed.after and after <= @heard_through
+    })
+    and (every _, shelf in @shelves {
+      every filing in shelf.filings { cutoffs.allow_filing(cancellations, filing) }
+    })
+    and (every _, review in @reviews { cutoffs.allow_filing(cancellations, review.filing) })
+    and (every filing in @dropped { cutoffs.allow_dropping(cancellations, filing, news) })
+}
+
+// The server knows of each cancellation before story `number`, if it could hold that search.
+pub spec fn Server.is_ready_for(self, number: Int, cancellations: Cancellations) -> Bool {
+  every name, cancellation in cancellations {
+    if cancellation.after < number and @cluster.could_hold(@id, cancellation.search) {
+      @cancelled_after.has(name)
+    }
+  }
+}
+
+// The word is this server's, which has had its stories and cancellations up to `heard_through`.
+spec fn Server.is_current(
+  self,
+  word: Word,
+  cancellations: Cancellations,
+  news: [Frozen<Story>],
+) -> Bool {
+  is_numbered(news)
+    and @is_home_of(word)
+    and identical(@stories_of(word), stories_with(word, news, @heard_through))
+    and @is_ready_for(@heard_through, cancellations)
+}
+
+// How many times the server has the duty, or has passed it on in `sent`. An alternative that it has
+// dropped keeps the duties that were left, so those are never done.
 pub spec fn Server.duties(self, sent: [Message], duty: Duty, news: [Frozen<Story>]) -> Int {
   @shelves.values().sum(shelf => filings_duties(shelf.filings, duty, news))
     + @reviews.values().sum(review => review.duties(@id, duty, news))
+    + filings_duties(@dropped, duty, news)
     + @early_questions.items().count(question => duty == :answer(question))
     - Int(@is_asking_desk and duty == :send_latest(@id))
     + duties.of_messages(sent, duty, news)
@@ -111,4 +154,8 @@ pub spec fn Server.has_no_questions(self) -> Bool { @early_questions.size == 0 }
 pub spec fn Server.copies_of(self, id: AlternativeId) -> Int {
   @shelves.values().sum(shelf => shelf.filings.count(filing => filing.alternative.id() == id))
     + @reviews.values().count(review => review.filing.alternative.id() == id)
+}
+
+pub spec fn Server.times_dropped(self, id: AlternativeId) -> Int {
+  @dropped.count(filing => filing.alternative.id() == id)
 }

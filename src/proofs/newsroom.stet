@@ -26,6 +26,63 @@ proof fn is_expected(room: Newsroom, id: ServerId, request: ToServer) {
   server.is_expected(room.servers[id], request, news)
 }
 
+// A server never hears of a story before it knows of the cancellations that came earlier. `rest` is
+// what's left on its way from the desk once it has heard up to `heard`.
+proof fn is_ready(room: Newsroom, id: ServerId, heard: Int, rest: [Message]) {
+  spec (cluster, news) = (room.desk.cluster, room.feed.stories)
+
+  require id < room.servers.size, cluster.is_share(id, heard, rest, room.desk.latest, news)
+  require every message in room.from_desk {
+    if message is :to_server(to, :cancellation(sent)) and to == id {
+      heard <= sent.after or any other in rest { identical(other, message) }
+    }
+  }
+
+  claim room.servers[id].is_ready_for(heard, room.feed.cancellations)
+
+  share_goes_forward(cluster, id, heard, rest, room.desk.latest, news)
+  prove every name, cancellation in room.feed.cancellations {
+    cancellation_count(room.feed.items[..room.desk.items_published], name) > 0
+      or room.desk.latest <= cancellation.after
+  } by {
+    is_still_to_come(room.feed, room.desk.items_published, name)
+  }
+}
+
+proof fn is_still_to_come(feed: Feed, published: Size, name: Text) {
+  require published <= feed.items.size, feed.cancellations.has(name)
+  claim cancellation_count(feed.items[..published], name) > 0
+    or story_count(feed.items[..published]) <= feed.cancellations[name].after
+  decreases feed.items.size - published
+
+  if published < feed.items.size { is_still_to_come(feed, published + 1, name) }
+}
+
+proof fn share_goes_forward(
+  cluster: Cluster,
+  id: Int,
+  heard: Int,
+  messages: [Message],
+  latest: Int,
+  news: [Frozen<Story>],
+) {
+  require cluster.is_share(id, heard, messages, latest, news)
+  claim heard <= latest
+  claim every message in messages {
+    if message is :to_server(to, :cancellation(sent)) and to == id { heard <= sent.after }
+  }
+
+  if messages.first() is some(first) {
+    next = if first is :to_server(to, request) and to == id {
+      heard_after(request, heard)
+    } else {
+      heard
+    }
+
+    share_goes_forward(cluster, id, next, messages[1..], latest, news)
+  }
+}
+
 proof fn is_within_total(servers: [Server], id: ServerId, duty: Duty, news: [Frozen<Story>]) {
   require id < servers.size,
     every other, held in servers { other == id or not duty.is_reply_to(held.id) }
@@ -141,7 +198,7 @@ proof fn share_goes_on(
 pub proof fn all_is_reported(room: Newsroom, duty: Duty) {
   spec news = room.feed.stories
 
-  require room.has_settled(), duty is :tell(_, _) | :announce(_)
+  require room.has_settled(), duty.is_wanted_report(room.feed.cancellations)
 
   claim room.desk.duties_done(duty) == brought(room.feed, room.feed.items.size, duty)
 
@@ -164,7 +221,7 @@ pub proof fn all_is_reported(room: Newsroom, duty: Duty) {
       none_waits(room, :answer(question))  // No server owes this answer, so no review is open.
     }
 
-    server.owes_no_report(held, duty, news)
+    server.owes_no_report(held, duty, room.feed.cancellations, news)
   }
 }
 
@@ -203,13 +260,16 @@ pub proof fn told_of(room: Newsroom, search: Frozen<Search>, number: StoryNumber
   require room.feed.searches.get(search.name) is some(listed) and identical(listed, search)
 
   spec told = room.desk.matches_of(search.name).count_of(number)
-  spec found = matches_between(search, news, search.saved_after, Int.max_value()).count_of(number)
+  spec through = room.feed.last_story_for(search.name)
+  spec found = matches_between(search, news, search.saved_after, through).count_of(number)
   claim told <= found <= 1
   claim if room.has_settled() { told == found }
 
   duty = Duty.tell(search.name, number)
-  prove found == duties.of_new_search(search, duty, news) by {
-    lemmas.numbered_match(search, news, search.saved_after, Int.max_value(), number)
+  is_wanted = duty.is_wanted_report(room.feed.cancellations)
+  prove is_wanted or told == 0
+  prove found == if is_wanted { duties.of_new_search(search, duty, news) } else { 0 } by {
+    lemmas.numbered_match(search, news, search.saved_after, through, number)
   }
 
   brought_by_search(room.feed, room.desk.items_published, search, number)
@@ -222,7 +282,7 @@ pub proof fn told_of(room: Newsroom, search: Frozen<Search>, number: StoryNumber
     server.duties_are_not_negative(held, duty, news)
   }
 
-  if room.has_settled() { all_is_reported(room, duty) }
+  if room.has_settled() and is_wanted { all_is_reported(room, duty) }
 }
 
 pub proof fn is_filed(room: Newsroom, id: AlternativeId) {
@@ -236,14 +296,16 @@ pub proof fn is_filed(room: Newsroom, id: AlternativeId) {
 pub proof fn copies_are_duties(room: Newsroom, id: AlternativeId) {
   spec sent_out = room.feed.items[..room.desk.items_published]
   spec copies = if room.feed.has_alternative(id) { search_count(sent_out, id.search) } else { 0 }
-  claim room.servers.sum(held => held.copies_of(id))
+  claim room.servers.sum(held => held.copies_of(id) + held.times_dropped(id))
       + (room.from_desk + room.from_servers).count(message => message.carries(id))
     == copies
   claim copies <= 1
 
   news = room.feed.stories
   brought_once(room.feed, room.desk.items_published, :hold(id))
-  prove every held in room.servers { held.copies_of(id) == held.duties([], :hold(id), news) } by {
+  prove every held in room.servers {
+    held.copies_of(id) + held.times_dropped(id) == held.duties([], :hold(id), news)
+  } by {
     server.copies_are_duties(held, id, news)
   }
 

@@ -55,8 +55,13 @@ pub proof fn owes_no_answer(server: Server, question: Question, news: [Frozen<St
 }
 
 // A server that waits for nothing, and has had all of its stories, has nothing left to report.
-pub proof fn owes_no_report(server: Server, duty: Duty, news: [Frozen<Story>]) {
-  require duty is :tell(_, _) | :announce(_)
+pub proof fn owes_no_report(
+  server: Server,
+  duty: Duty,
+  cancellations: Cancellations,
+  news: [Frozen<Story>],
+) {
+  require duty.is_wanted_report(cancellations), server.stops_at(cancellations, [], news)
   require is_numbered(news), server.has_heard(news), server.is_sound([], news)
   require server.cluster.is_quiet(server.id, news, server.heard_through, news.size)
   require server.has_no_questions(),
@@ -77,6 +82,7 @@ pub proof fn owes_no_report(server: Server, duty: Duty, news: [Frozen<Story>]) {
   }
 
   prove server.reviews.size == 0
+  prove every filing in server.dropped { duties.of_filing(filing, duty, news) == 0 }
   prove every word, shelf in server.shelves { filings_duties(shelf.filings, duty, news) == 0 } by {
     prove every filing in shelf.filings { duties.of_filing(filing, duty, news) == 0 } by {
       if duty is :tell(_, number) { lemmas.is_heard(word, news, server.heard_through, number) }
@@ -85,5 +91,15 @@ pub proof fn owes_no_report(server: Server, duty: Duty, news: [Frozen<Story>]) {
 }
 
 pub proof fn copies_are_duties(server: Server, id: AlternativeId, news: [Frozen<Story>]) {
-  claim server.copies_of(id) == server.duties([], :hold(id), news)
+  claim server.copies_of(id) + server.times_dropped(id) == server.duties([], :hold(id), news)
+}
+
+pub proof fn drops_only_cancelled(
+  server: Server,
+  id: AlternativeId,
+  cancellations: Cancellations,
+  news: [Frozen<Story>],
+) {
+  require server.stops_at(cancellations, [], news)
+  claim server.times_dropped(id) == 0 or cancellations.has(id.search)
 }
