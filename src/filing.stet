@@ -65,12 +65,9 @@ pub fn Filing.catch_up(
 
   var progress = Progress {}, at = history.position_after(@compared_through)
   spec start = @compared_through
-  proof lemmas.empty_stretch(@alternative, history.stories, start, start)
   while at < history.stories.size
       and history.stories[at].number <= through
       and not progress.needs_review {
-    invariant identical(@alternative, old @alternative) and start <= @compared_through
-
     // The matches so far are those of the stories that have been dealt with.
     invariant progress.matches
       == reports_between(@alternative, history.stories, start, @compared_through)

@@ -2,7 +2,6 @@
 // Nothing calls these. They're here to be proved.
 import ./alternative { AlternativeId, reports_between }
 import ./audit
-import ./feed
 import ./filing { Filing, Policy }
 import ./history { History }
 import ./lemmas
@@ -72,8 +71,6 @@ pub proof fn nothing_follows_a_cancellation(room: Newsroom, at: Size, later: Siz
         move.alternative.search != cancelled.search.name or move.after < story.number
       }
   }
-
-  prove feed.story_count(room.feed.items[..at]) <= feed.story_count(room.feed.items[..later])
 }
 
 // Two feeds with the same stories give a search the same matches, if it's saved and cancelled at

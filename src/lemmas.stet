@@ -126,8 +126,6 @@ pub proof fn all_are_heard(word: Word, news: [Frozen<Story>], through: Int) {
     if i < through and sent.words.has(word) {
       any story in stories_with(word, news, through) { story.number == i + 1 }
     }
-  } by {
-    is_heard(word, news, through, i + 1)
   }
 }
 

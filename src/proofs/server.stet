@@ -81,7 +81,7 @@ pub proof fn owes_no_report(
     prove server.duties([], :answer(question), news) < 0
   }
 
-  prove server.reviews.size == 0
+  // An alternative that was dropped has only left the stories after its cancellation untold.
   prove every filing in server.dropped { duties.of_filing(filing, duty, news) == 0 }
   prove every word, shelf in server.shelves { filings_duties(shelf.filings, duty, news) == 0 } by {
     prove every filing in shelf.filings { duties.of_filing(filing, duty, news) == 0 } by {
