@@ -977,6 +977,21 @@ test "so does an unknown line, and the message shows each form" with scenarios {
   )
 }
 
+test "so does a line that hides another behind a line break other than LF" with scenarios {
+  reason = "only LF or CR LF can end a line, but this one has another line break inside it"
+  expect_refusal(
+    ["search a: storm\r", "story: calm\rcancel: a\r", "story: storm\r", ""],
+    "line 2: {reason}",
+  )
+
+  expect_refusal(
+    ["search a: storm", "story: calm", "# the reader has left\u{2028}cancel: a", "story: storm"],
+    "line 3: {reason}",
+  )
+
+  expect_refusal(["# Monday\rsearch a: storm\rstory: storm\r"], "line 1: {reason}")
+}
+
 test "the window and the hot count decide what moves" with scenarios {
   with_tool(() => {
     expect run_command("rain.txt --hot 6").stdout.contains("Moves\n  none\n")
