@@ -263,6 +263,68 @@ test "a search is only cancelled once, and its name stays taken" {
   }
 }
 
+// Each of these starts a new line in some editor.
+table Ending          | text: Str {
+  line_feed           | "\n"
+  cr_lf               | "\r\n"
+  carriage_return     | "\r"
+  vertical_tab        | "\u{b}"
+  form_feed           | "\u{c}"
+  next_line           | "\u{85}"
+  line_separator      | "\u{2028}"
+  paragraph_separator | "\u{2029}"
+}
+
+type SeenLine = story | search | cancellation | comment | empty | invisible
+
+test "every line that an editor shows is read, or else the feed is refused" (
+  seen: List<(SeenLine, Ending)>,
+) {
+  var input = "", with_line_feeds = "", running = List<Text>()
+  var line_number = 1, has_text = false, first_hidden: Int? = none
+  for at, (kind, ending) in seen {
+    line: Text = match kind {
+      :story => "story: عاصفة"
+      :search => {
+        running.push("reader{at}")
+        "search reader{at}: عاصفة"
+      }
+      :cancellation => running.pop().map(name => "cancel: {name}") else "#"
+      :comment => "# Monday"
+      :empty => ""
+      :invisible => " \t\u{200f}\u{a0}"
+    }
+
+    input.add(line + ending.text)
+    with_line_feeds.add(line + "\n")
+    if kind is not (:empty | :invisible) {
+      if has_text and first_hidden is none { first_hidden = line_number }
+      has_text = true
+    }
+
+    if ending is :line_feed | :cr_lf {
+      line_number += 1
+      has_text = false
+    }
+  }
+
+  feed = parse(input) catch e {
+    expect e.line_number == first_hidden
+    return
+  }
+
+  expect first_hidden is none and feed.items == parse(with_line_feeds).items
+}
+
+test "a line break is the only character that a headline can't have" {
+  for code in 0..0x1_0000 {
+    c = Char.of(u32(code)) else continue
+    if c == '\n' { continue }
+    is_ending = Ending.all.any(ending => ending.text == "{c}")
+    expect (problem_with("story: calm{c}seas") is not none) == is_ending
+  }
+}
+
 test "a damaged feed is read or refused" (position: u16, new_byte: u8?) {
   var input =
     copy "# Monday\nsearch amal: (مطر OR a) b OR c -snow\nstory: مطر today\ncancel: amal\n".bytes
