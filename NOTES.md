@@ -15,7 +15,7 @@ None.
 ## Other rules
 - A word is a run of letters and digits, so any apostrophe or emoji ends one, as do the signs ﷺ and ﷻ.
 - Case, accents, Arabic vowel marks, hamza on a letter and tatweel are ignored. ى and the Persian ی are the same as ي, ک as ك, ة as ه, ٢ as 2, ø as o, and æ as ae.
-- A line ends at LF or CR LF. A CR alone counts as a space, so a file with only those is one line.
+- Any character but a space or an invisible one, such as a direction mark, is visible text beside a line break, even a control character. A break with no visible text on one side counts as a space.
 - A word counts once for each story that has it, however often the story repeats it, and in however many forms.
 - A search's name has no spaces or colons, and no two searches share one, even if the first was cancelled.
 - Each term of a search is one word, with no punctuation or symbol but a plain `-` before it, or round brackets that it's inside. So `covid-19` (write `covid 19`), `storm,`, `port*`, `port(s)` and `–football` with an en dash are refused, as is a term that starts with a tatweel.

@@ -101,6 +101,7 @@ const joining_word_message =
 
 pub table Problem   | message: Str {
   not_utf8          | "the line isn't UTF-8"
+  hidden_line       | "only LF or CR LF can end a line, but this one has another line break inside it"
   unknown_line      | "expected `story: HEADLINE`, `search NAME: WORDS` or `cancel: NAME`"
   repeated_name     | "an earlier search has this name"
   not_one_word      | "a term is one word, with no punctuation or symbol but a plain - before it"
@@ -133,6 +134,9 @@ pub fn parse(input: [u8]) -> Feed {
 
 fn Feed.add_line(edit self, bytes: [u8]) {
   line = trim(bytes.utf8() else fail Problem.not_utf8)
+
+  // What follows the break looks like a line of its own, and may be a cancellation.
+  if line.chars.any(c => is_line_break(c)) { fail Problem.hidden_line }
   if line.is_empty() or line.starts_with("#") { return }
   (label, some(text)) = line.cut(':') else fail Problem.unknown_line
   match terms(label) {
@@ -181,6 +185,10 @@ fn Feed.cancel(edit self, text: Str) {
   cancellation = Cancellation { search, after: @stories.size }
   @cancellations[name] = cancellation
   @items.push(:cancellation(cancellation))
+}
+
+fn is_line_break(c: Char) -> Bool {
+  c is '\r' | '\u{b}' | '\u{c}' | '\u{85}' | '\u{2028}' | '\u{2029}'
 }
 
 fn contradicts(required: [Word], excluded: Set<Word>) -> Bool {
