@@ -854,6 +854,60 @@ test "the last story before a cancellation still matches, and still causes its m
   expect_brief_report(2, input, expected)
 }
 
+test "a number or a short Latin word is found behind prefixes, and اللاجئين behind ل"
+    with scenarios {
+  input = """
+    search amal: اللاجئين مساعدات
+    search omar: 15
+    search lina: g7
+    search sami: 5
+    search zain: سد
+    search nour: لبنان -اللجنة
+    story: مخيم جديد للاجئين
+    story: قتيل و15 جريحا في مخيم اللاجئين
+    story: قمة لـG7 تبحث حلا للاجئين
+    story: مساعدات للاجئين في عامهم الـ5
+    story: فسد الطعام في لبنان
+    story: اجتماع للجنة في لبنان
+    """
+
+  expected = """
+    Stories that matched or caused a move
+      story  headline
+      2      قتيل و15 جريحا في مخيم اللاجئين
+      3      قمة لـG7 تبحث حلا للاجئين
+      4      مساعدات للاجئين في عامهم الـ5
+      5      فسد الطعام في لبنان
+
+    Matches
+      search  first filed under  stories
+      amal    اللاجئين           4
+      omar    15                 2
+      lina    g7                 3
+      sami    5                  4
+      zain    سد                 none
+      nour    لبنان              5
+
+    Moves
+      after story  search  word (recent count)
+      3            amal    from اللاجئين (3) to مساعدات (0)
+
+    Comparisons
+      made by                         count
+      server 1                        8
+      server 2                        0
+      server 3                        1
+      all servers                     9
+      all servers, had nothing moved  9
+      a single server                 36
+
+    Every search matched exactly the stories that a single server finds, once each.
+
+    """
+
+  expect_report("--brief --servers 3 --crashes 30 --loss 50 --seed 4", input, expected)
+}
+
 // No feed makes the servers go wrong, so this stands in for a main whose servers missed a story.
 fn main_that_misses_a_story() -> u8 {
   news = feed.parse(rain) catch _ { panic("the feed is valid") }

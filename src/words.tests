@@ -80,6 +80,12 @@ test "Arabic letters that stand in for each other are the same" {
 
 test "digits are the same in either script" { expect split("٢٠٢٧") == ["2027"] }
 
+test "a subscript is a digit, but a superscript ends a word" {
+  expect split("CO₂ levels rise") == ["co2", "levels", "rise"]
+  expect only_word("CO₂") == "co2"
+  expect split("1500 km²") == ["1500", "km"]
+}
+
 test "splitting takes no prefix or ending off a word" {
   expect split("ports") != split("port")
   expect split("الميناء") != split("ميناء")
