@@ -7,12 +7,13 @@ import ./filing { Policy }
 import ./outcome { Outcome }
 import ./protocol { Cluster, CountedWord, Move }
 
-// With so few words, searches often match, and words often get hot.
-pub table Topic | word: Str {
-  port          | "port"
-  strike        | "strike"
-  rain          | "مطر"
-  heat          | "حر"  // This has only two letters.
+// With so few words, searches often match, and words often get hot. Readers and journalists type
+// any of a topic's spellings, and nothing that the model expects depends on which.
+pub table Topic | word: Str | spellings: Str {
+  britain       | "uk"      | "uk UK"
+  thousand      | "1000"    | "1000 ١٠٠٠ ₁₀₀₀"
+  refugees      | "لاجيون"  | "لاجئون"  // This starts with a lam of its own.
+  heat          | "حر"      | "حر حَرّ"   // This has only two letters.
 }
 
 pub table Conjunction | letter: Str {
@@ -28,7 +29,7 @@ pub table Preposition | letter: Str {
 
 // A search's word, and a story's. The model knows which prefixes it put on, so it never has to take
 // any off.
-pub data Term { topic: Topic, has_article: Bool }
+pub data Term { topic: Topic, has_article: Bool, spelling: u8 }
 pub data Mention { conjunction: Conjunction?, preposition: Preposition?, term: Term }
 
 // What a reader types. With at most three parts on each side of an OR, it's never over the limit.
@@ -48,7 +49,7 @@ pub data World { lines: List<Line>, servers: Few, window: Few, hot: Few }
 data Saved {
   name: Text,
   wordings: List<Wording>,
-  excluded: List<Text>,
+  excluded: List<Term>,
   saved_after: Size,
   cancelled_after: Size? = none,
 }
@@ -57,15 +58,20 @@ fn Term.word(self) -> Text {
   if @has_article { "ال" + @topic.word } else { @topic.word }
 }
 
+fn Term.written(self) -> Text {
+  spellings = @topic.spellings.words().list()
+  (if @has_article { "ال" } else { "" }) + spellings[Int(@spelling) % spellings.size]
+}
+
 fn Mention.written(self) -> Text {
-  conjunction = @conjunction?.letter else ""
-  if @preposition == :li and @term.has_article { return conjunction + "لل" + @term.topic.word }
-  conjunction + (@preposition?.letter else "") + @term.word()
+  joined = (@preposition?.letter else "") + @term.written()
+  (@conjunction?.letter else "") + joined.replace("لالل", "لل").replace("لال", "لل")
 }
 
 // Of the words that a search here can name, those that a story has if it has this.
 fn Mention.words(self) -> List<Text> {
-  if @term.has_article { return [@term.word(), @term.topic.word] }
+  may_have_article = @term.has_article or (@preposition == :li and @term.topic == :refugees)
+  if may_have_article { return ["ال" + @term.topic.word, @term.topic.word] }
   is_bare = @conjunction is none and @preposition is none
   if is_bare or @term.topic != :heat { [@term.word()] } else { [] }
 }
@@ -84,7 +90,7 @@ fn Part.choices(self) -> List<List<Term>> {
 }
 
 fn Part.written(self) -> Text {
-  text = @choices().map(terms => terms.map(term => term.word()).join(" ")).join(" أو ")
+  text = @choices().map(terms => terms.map(term => term.written()).join(" ")).join(" أو ")
   if self is :word(_) { text } else { "({text})" }
 }
 
@@ -110,7 +116,7 @@ fn Wording.alternatives(self) -> List<List<Text>> {
 
 // This reads the search as it was typed, and knows nothing of alternatives.
 fn Saved.fits(self, story: [Text]) -> Bool {
-  not @excluded.any(word => story.has(word))
+  not @excluded.any(term => story.has(term.word()))
     and @wordings.any(wording => wording.parts().all(part => {
       part.choices().any(terms => terms.all(term => story.has(term.word())))
     }))
@@ -132,9 +138,9 @@ fn World.contents(self) -> (List<List<Text>>, List<Saved>, Text) {
         parts = wordings.flat_map(wording => wording.parts())
         terms = parts.flat_map(part => part.choices().flat_map(choice => choice))
         given = terms.flat_map(term => term.alone().words())
-        excluded = present<Term>([unwanted]).map(term => term.word()).filter(w => not given.has(w))
+        excluded = present<Term>([unwanted]).filter(term => not given.has(term.word()))
         typed = wordings.map(wording => wording.written()).join(" OR ")
-        text.add("search {name}: {typed}{excluded.map(word => " -{word}").join("")}\n")
+        text.add("search {name}: {typed}{excluded.map(term => " -{term.written()}").join("")}\n")
         searches.push(Saved { name, wordings, excluded, saved_after: stories.size })
       }
       :cancel(choice) => {
@@ -219,7 +225,7 @@ fn rarest(required: [Text], recent: [List<Text>]) -> CountedWord {
 
 // Generated lists are short, so this makes a long feed, in which the main topic keeps changing.
 pub fn busy_world(seed: Int) -> World {
-  var rng = random.new(seed), lines = List<Line>(), breaking = Topic.port
+  var rng = random.new(seed), lines = List<Line>(), breaking = Topic.britain
   for _ in 0..200 {
     if rng.below(12) == 0 { breaking = any_topic(edit rng) }
     lines.push(if rng.below(8) == 0 { any_search(edit rng) } else { any_story(breaking, edit rng) })
@@ -253,7 +259,7 @@ fn any_choice(edit rng: random.Rng) -> Choice {
 }
 
 fn any_term(edit rng: random.Rng) -> Term {
-  Term { topic: any_topic(edit rng), has_article: rng.below(4) == 0 }
+  Term { topic: any_topic(edit rng), has_article: rng.below(4) == 0, spelling: u8(rng.below(256)) }
 }
 
 fn any_story(breaking: Topic, edit rng: random.Rng) -> Line {
@@ -267,7 +273,7 @@ fn any_mention(topic: Topic, edit rng: random.Rng) -> Mention {
   Mention {
     conjunction: maybe(Conjunction.all[rng.below(Conjunction.all.size)], edit rng),
     preposition: maybe(Preposition.all[rng.below(Preposition.all.size)], edit rng),
-    term: Term { topic, has_article: rng.below(2) == 0 },
+    term: Term { topic, has_article: rng.below(2) == 0, spelling: u8(rng.below(256)) },
   }
 }
 

@@ -20,10 +20,18 @@ spec fn is_joined(whole: [u8], conjunction: [u8], word: Word) -> Bool {
     whole == conjunction + prefix + word
   }
 
-  // A word that starts with the article loses its alef after the preposition lam.
-  own_article = word.starts_with("ال") and whole == conjunction + "لل" + word.bytes["ال".size..]
-  (word.char_count() >= 3 and (no_article or own_article))
-    or (word.char_count() >= 2 and added_article)
+  // After the preposition lam, the article loses its alef, and its lam too if another follows.
+  lost_article = word.starts_with("ل") and whole == conjunction + "ل" + word
+  own_article = any start in ["ال", "الل"] {
+    word.starts_with(start) and whole == conjunction + "لل" + word.bytes[start.size..]
+  }
+
+  (may_be_left(word, 3) and (no_article or own_article))
+    or (may_be_left(word, 2) and (added_article or lost_article))
+}
+
+spec fn may_be_left(word: Word, min_letters: Int) -> Bool {
+  word.char_count() >= min_letters or (word.size > 0 and word[0] is '0'..='9' | 'a'..='z')
 }
 
 // Returns the words of a story in which these are written.
@@ -69,8 +77,8 @@ fn add_after_preposition(text: Str, edit found: Set<Word>) {
   claim every word: Word {
     found.has(word)
       == ((old found).has(word)
-        or (word.char_count() >= 3 and text == word)
-        or (word.char_count() >= 2 and text == "ال" + word))
+        or (may_be_left(word, 3) and text == word)
+        or (may_be_left(word, 2) and text == "ال" + word))
   }
 
   if text.char_count() >= 3 { found.add(text) }

@@ -86,6 +86,14 @@ test "a subscript is a digit, but a superscript ends a word" {
   expect split("1500 km²") == ["1500", "km"]
 }
 
+test "every subscript is the digit that it shows, and no superscript is" {
+  for digit, subscript in "₀₁₂₃₄₅₆₇₈₉".char_list() {
+    expect split("{subscript} h{subscript}o") == ["{digit}", "h{digit}o"]
+  }
+
+  for superscript in "⁰¹²³⁴⁵⁶⁷⁸⁹".chars { expect split("km{superscript}s") == ["km", "s"] }
+}
+
 test "splitting takes no prefix or ending off a word" {
   expect split("ports") != split("port")
   expect split("الميناء") != split("ميناء")
