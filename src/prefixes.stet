@@ -69,7 +69,10 @@ fn add_after_conjunction(text: Str, edit found: Set<Word>) {
   add_after_preposition(text, edit found)
   rest = text.strip_prefix("ب") else text.strip_prefix("ك") else text.strip_prefix("ل")
   if rest is some(left) { add_after_preposition(left, edit found) }
-  if text.strip_prefix("لل") is some(bare) { add_after_preposition("ال" + bare, edit found) }
+  if text.strip_prefix("لل") is some(bare) {
+    add_after_preposition("ال" + bare, edit found)
+    add_after_preposition("الل" + bare, edit found)
+  }
 }
 
 // `text` is what's left once the preposition has been taken off or skipped too.
@@ -81,6 +84,11 @@ fn add_after_preposition(text: Str, edit found: Set<Word>) {
         or (may_be_left(word, 2) and text == "ال" + word))
   }
 
-  if text.char_count() >= 3 { found.add(text) }
-  if text.strip_prefix("ال") is some(bare) and bare.char_count() >= 2 { found.add(bare) }
+  if is_long_enough(text, 3) { found.add(text) }
+  if text.strip_prefix("ال") is some(bare) and is_long_enough(bare, 2) { found.add(bare) }
+}
+
+// A number or a Latin word can't be the end of an Arabic one, so any length will do for those.
+fn is_long_enough(left: Str, min_letters: Int) -> Bool {
+  left.get(0) is some('0'..='9' | 'a'..='z') or left.char_count() >= min_letters
 }

@@ -11,12 +11,14 @@ test "a conjunction, a preposition and the article come off in turn" {
   expect_also("ولميناء", "لميناء ميناء")
 }
 
-test "two lams are also a lam and the article" {
-  expect_also("للميناء", "لميناء الميناء ميناء")
-  expect_also("وللميناء", "للميناء لميناء الميناء ميناء")
-  expect_also("للسد", "لسد السد سد")
-  expect_also("للاعب", "لاعب الاعب اعب")
-  expect_also("للجنة", "لجنة الجنة جنة")
+test "two lams are also a lam and the article, with or without a lam behind it" {
+  expect_also("للميناء", "لميناء الميناء اللميناء ميناء")
+  expect_also("وللميناء", "للميناء لميناء الميناء اللميناء ميناء")
+  expect_also("للسد", "لسد السد اللسد سد")
+  expect_also("للاعب", "لاعب الاعب اللاعب اعب")
+  expect_also("للجنة", "لجنة الجنة اللجنة جنة")
+  expect_also("للص", "الص اللص لص")
+  expect_also("لل", "الل")
   expect_also("بللميناء", "للميناء")
 }
 
@@ -34,7 +36,16 @@ test "three letters or digits have to be left, or two behind the article" {
   expect_also("لـG20", "g20")
   expect_also("الـ5G", "5g")
   expect_also("و٢٠٢٧", "2027")
-  expect_also(each("فسد", "لـG7", "ب٢٠", "الم", "ال", "لل", "و", ""), "")
+  expect_also(each("فسد", "الم", "ال", "و", ""), "")
+}
+
+test "but any length will do if it starts with a digit or a letter from a to z" {
+  expect_also("لـG7", "g7")
+  expect_also("ب٢٠", "20")
+  expect_also("والـ5", "الـ5 5")
+  expect_also("و5م", "5م")
+  expect_also("بـÉ", "e")
+  expect_also(each("وم5", "لـΩ", "لـþ"), "")
 }
 
 test "prefixes are found, and letters counted, in the standard spelling" {

@@ -29,6 +29,7 @@ pub fn only_word(text: Str) -> Word? {
 fn is_part_of_word(c: Char) -> Bool {
   is_letter(c)
     or unicode.is_digit(c)
+    or c is '₀'..='₉'
     or (unicode.category(c) is :nonspacing_mark | :format and c != zero_width_space)
 }
 
