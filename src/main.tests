@@ -908,6 +908,120 @@ test "a number or a short Latin word is found behind prefixes, and اللاجئ�
   expect_report("--brief --servers 3 --crashes 30 --loss 50 --seed 4", input, expected)
 }
 
+test "initials with dots between them are one word" with scenarios {
+  input = """
+    search amal: uk storm
+    search omar: trade -U.S.
+    search lina: (britain OR U.K.)
+    search sami: k
+    search zain: jk rowling
+    story: Storm hits U.K.
+    story: U.S.-China trade talks
+    story: UK trade grows
+    story: J.K.Rowling visits the U.K
+    story: Storm leaves U. K. without power
+    story: US trade shrinks
+    """
+
+  expected = """
+    Stories that matched or caused a move
+      story  headline
+      1      Storm hits U.K.
+      3      UK trade grows
+      4      J.K.Rowling visits the U.K
+      5      Storm leaves U. K. without power
+
+    Matches
+      search  first filed under  stories
+      amal    uk                 1
+      omar    trade              3
+      lina    2 alternatives     1 3 4
+      sami    k                  5
+      zain    jk                 4
+
+    Alternatives
+      search   words    first filed
+      lina #1  britain  under britain
+      lina #2  uk       under uk
+
+    Moves
+      after story  search  word (recent count)
+      4            amal    from uk (3) to storm (1)
+
+    Comparisons
+      made by                         count
+      server 1                        0
+      server 2                        9
+      server 3                        3
+      server 4                        0
+      all servers                     12
+      all servers, had nothing moved  11
+      a single server                 36
+
+    Every search matched exactly the stories that a single server finds, once each.
+
+    """
+
+  expect_brief_report(4, input, expected)
+}
+
+test "so is a number with commas between its thousands" with scenarios {
+  input = """
+    search amal: 1000 dead
+    search omar: 500 dead
+    search lina: 1,500
+    search sami: 5 million
+    search zain: CO₂
+    search nour: km
+    story: 1,000 dead in floods
+    story: 1,500 dead in quake
+    story: إجلاء ١٬٥٠٠ شخص
+    story: 2.5 million flee as 1,000,000 are feared dead
+    story: CO2 levels rise
+    story: Forest of 1500 km² takes in less CO₂
+    story: On day 1,5000 flee and 500 are dead
+    """
+
+  expected = """
+    Stories that matched or caused a move
+      story  headline
+      1      1,000 dead in floods
+      2      1,500 dead in quake
+      3      إجلاء ١٬٥٠٠ شخص
+      4      2.5 million flee as 1,000,000 are feared dead
+      5      CO2 levels rise
+      6      Forest of 1500 km² takes in less CO₂
+      7      On day 1,5000 flee and 500 are dead
+
+    Matches
+      search  first filed under  stories
+      amal    1000               1
+      omar    500                7
+      lina    1,500              2 3 6
+      sami    5                  4
+      zain    CO₂                5 6
+      nour    km                 6
+
+    Moves
+      none
+
+    Comparisons
+      made by                         count
+      server 1                        3
+      server 2                        1
+      server 3                        0
+      server 4                        5
+      all servers                     9
+      all servers, had nothing moved  9
+      a single server                 42
+
+    Every search matched exactly the stories that a single server finds, once each.
+
+    """
+
+  expect_brief_report(4, input, expected)
+}
+
 // No feed makes the servers go wrong, so this stands in for a main whose servers missed a story.
 fn main_that_misses_a_story() -> u8 {
   news = feed.parse(rain) catch _ { panic("the feed is valid") }
@@ -1028,6 +1142,13 @@ test "so does an unknown line, and the message shows each form" with scenarios {
   expect_refusal(
     ["search amal: port", "cancel amal"],
     "line 2: expected `story: HEADLINE`, `search NAME: WORDS` or `cancel: NAME`",
+  )
+}
+
+test "so does a term with a dot that doesn't follow initials" with scenarios {
+  expect_refusal(
+    ["search amal: U.K. -U.S. 1,000", "search omar: storm.", "story: Storm hits U.K."],
+    "line 2: a term is one word, with no punctuation or symbol but a plain - before it",
   )
 }
 
