@@ -81,6 +81,15 @@ test "the only punctuation or symbol that a term can have is a - before it" {
   }
 }
 
+test "but it can have the dots of initials, and the commas of a number" {
+  feed = parse("search a: U.K. (1,000 OR O.R.) -U.S. -٢٬٠٠٠")
+  expect feed.searches["a"].alternatives == [["uk", "1000"], ["uk", "or"]]
+  expect feed.searches["a"].excluded == ["us", "2000"]
+  expect feed.spellings.values() == ["U.K.", "1,000", "O.R."]
+  expect_problem(:not_one_word, ["storm.", "A.", "2.5", "U.K..", ".U.K", "J.K.Rowling", "1,000."])
+  expect_problem(:contradiction, ["U.S. -us", "1000 -1,000", "لـU.K. -uk"])
+}
+
 // Searches that have `term` in each place, required or excluded, and among direction marks.
 fn searches_with(term: Str) -> List<Text> {
   [term, "-{term}", "\u{200f}-\u{200f}{term}\u{200f}"].flat_map(typed => {

@@ -10,8 +10,8 @@ import ./protocol { Cluster, CountedWord, Move }
 // With so few words, searches often match, and words often get hot. Readers and journalists type
 // any of a topic's spellings, and nothing that the model expects depends on which.
 pub table Topic | word: Str | spellings: Str {
-  britain       | "uk"      | "uk UK"
-  thousand      | "1000"    | "1000 ١٠٠٠ ₁₀₀₀"
+  britain       | "uk"      | "uk UK U.K. u.k"
+  thousand      | "1000"    | "1000 1,000 ١٬٠٠٠ ₁₀₀₀"
   refugees      | "لاجيون"  | "لاجئون"  // This starts with a lam of its own.
   heat          | "حر"      | "حر حَرّ"   // This has only two letters.
 }

@@ -94,6 +94,65 @@ test "every subscript is the digit that it shows, and no superscript is" {
   for superscript in "⁰¹²³⁴⁵⁶⁷⁸⁹".chars { expect split("km{superscript}s") == ["km", "s"] }
 }
 
+test "initials are Latin, and have just a dot between each" {
+  expect split(each("U.K.", "u.k", "Ü.K.", "U\u{308}.K", "Ｕ.Ｋ.", "U\u{200f}.\u{200e}K."))
+    == ["uk"]
+  expect split("J.K.Rowling, Ph.D.") == ["jk", "rowling", "ph", "d"]
+  expect split(each("U. K.", "U..K", "U.\u{200f}.K", "U.\u{200b}K", "U,K")) == ["u", "k"]
+  expect split("ق.م. Α.Ε. م.K") == ["ق", "م", "α", "ε", "م", "k"]
+}
+
+test "they can stand behind Arabic prefixes, but not behind a word" {
+  expect split("لـU.K. والـU.S.A") == split("لـUK والـUSA")
+  expect split("فيتامينC.D") == ["فيتامينc", "d"]
+}
+
+test "a comma is ignored between a digit and exactly three more" {
+  expect split(each("1,000,000", "١٬٠٠٠٬٠٠٠", "1٬000,٠٠٠", "1\u{200f},000,\u{200f}000"))
+    == ["1000000"]
+  expect split("1,00 1,2345 2.5 1، 000") == ["1", "00", "1", "2345", "2", "5", "1", "000"]
+  expect split("و1,500km 1,000₂") == ["و1500km", "1", "0002"]
+}
+
+// Every text that's made of at most `count` of the pieces.
+fn texts_of(pieces: [Str], count: Size) -> List<Text> {
+  if count == 0 { return [""] }
+  [""] + texts_of(pieces, count - 1).flat_map(start => pieces.map(piece => start + piece))
+}
+
+// Takes out of ASCII text the dots and commas that belong to a word, judging each by its
+// neighbours.
+fn without_inner_marks(text: Str) -> Text {
+  padded = "    {text}    "
+  var kept = ""
+  for at in 4..padded.size - 4 {
+    is_inner = match padded[at] {
+      '.' => is_lone_letter(padded, at - 1)
+        and (is_lone_letter(padded, at + 1)
+          or (padded[at - 2] == '.' and is_lone_letter(padded, at - 3) and padded[at + 1] == ' '))
+      ',' => [-1, 1, 2, 3].all(step => padded[at + step].is_digit())
+        and not padded[at + 4].is_digit()
+      else => false
+    }
+
+    if not is_inner { kept.add(padded[at..at + 1]) }
+  }
+
+  kept
+}
+
+fn is_lone_letter(text: Str, at: Int) -> Bool {
+  text[at].is_letter() and not [text[at - 1], text[at + 1]].any(c => c.is_letter() or c.is_digit())
+}
+
+test "any other dot or comma ends a word, and can't be in a term" {
+  for text in texts_of(["u", "1", "00", ".", ",", " ", "k.", ",000"], 5) {
+    parts = without_inner_marks(text).split_in(ascii_set(" .,")).map(part => copy part)
+    expect split(text) == parts.filter(part => not part.is_empty())
+    expect only_word(text) == if parts is [word] and not word.is_empty() { word } else { none }
+  }
+}
+
 test "splitting takes no prefix or ending off a word" {
   expect split("ports") != split("port")
   expect split("الميناء") != split("ميناء")
