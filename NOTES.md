@@ -1,7 +1,7 @@
 # Notes
 
 ## Open questions
-None.
+- Should initials be joined behind Arabic prefixes? In "لـU.K.", لـU isn't a one-letter word as written. They are joined, since a search must match the same stories as it would for "لـUK".
 
 ## Rules that must always hold
 1. No story is missed. Once messages settle, my search has matched every story that came after I saved it, and before any cancellation, that fits what I typed: one that has all the words of some alternative, bare or behind the prefixes in README.md, and no excluded word.
@@ -11,14 +11,16 @@ None.
 5. Crashes, and lost, repeated or late messages, can delay my matches but never change them.
 6. I'm never told of a story that came after I cancelled.
 7. Cancelling my search changes no other search's matches or moves.
+8. Whichever of the spellings in README.md I or the journalist typed, my search matches the same stories, once each.
 
 ## Other rules
-- A word is a run of letters and digits, so any apostrophe or emoji ends one, as do the signs ﷺ and ﷻ.
+- A word is a run of letters and digits, with only the dots and commas that README.md allows, so any apostrophe or emoji ends one, as do the signs ﷺ and ﷻ.
+- Initials and thousands are judged in the standard spelling, so "É.U." is `eu`, Æ is two letters, and a direction mark beside a dot or comma changes nothing. The Arabic comma ، always ends a word.
 - Case, accents, Arabic vowel marks, hamza on a letter and tatweel are ignored. ى and the Persian ی are the same as ي, ک as ك, ة as ه, ٢ as 2, ø as o, and æ as ae.
 - Any character but a space or an invisible one, such as a direction mark, is visible text beside a line break, even a control character. A break with no visible text on one side counts as a space.
 - A word counts once for each story that has it, however often the story repeats it, and in however many forms.
 - A search's name has no spaces or colons, and no two searches share one, even if the first was cancelled.
-- Each term of a search is one word, with no punctuation or symbol but a plain `-` before it, or round brackets that it's inside. So `covid-19` (write `covid 19`), `storm,`, `port*`, `port(s)` and `–football` with an en dash are refused, as is a term that starts with a tatweel.
+- Each term of a search is one word, with no punctuation or symbol but the word's own dots or commas, a plain `-` before it, or round brackets that it's inside. So `covid-19` (write `covid 19`), `storm,`, `port*`, `port(s)` and `–football` with an en dash are refused, as is a term that starts with a tatweel.
 - The outer side of a bracket needs a space, even next to another bracket or `OR`, so `(a OR b)(c OR d)` is refused.
 - A search is refused if an alternative or a choice requires no word, or if any alternative requires a word that the search excludes. One bad line refuses the whole feed.
 - A word that's repeated within an alternative counts once, in its first place. Repeated alternatives are kept, and count towards the limit of 64.

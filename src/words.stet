@@ -2,27 +2,86 @@
 // however the reader or the journalist typed it.
 import text_search
 import unicode
+import ./prefixes
 
 // A word in its standard spelling.
 pub type Word = Text
 
+const digits = ascii_set("0123456789")
 const tatweel = '\u{640}'  // This only stretches an Arabic word.
 const zero_width_space = '\u{200b}'
 
 // Returns the words of `text` in order, with any repeats.
 pub fn split(text: Str) -> List<Word> {
-  unicode
-    .split_where(text, c => not is_part_of_word(c))
-    .map(typed => standard_spelling(typed))
-    .filter(word => not word.is_empty())
+  var found = List<Word>(), rest = text
+  while not rest.is_empty() {
+    rest = unicode.split_prefix_where(rest, c => not is_part_of_word(c)).1
+    word = read_word(edit rest)
+    if not word.is_empty() { found.push(word) }
+  }
+
+  found
 }
 
 // Returns none unless `text` is one word and nothing else.
 pub fn only_word(text: Str) -> Word? {
   // With no letter before it, a tatweel is being used as a dash.
-  if text.starts_with("{tatweel}") or not text.chars.all(c => is_part_of_word(c)) { return none }
-  [word] = split(text) else return none
+  if text.starts_with("{tatweel}") { return none }
+  var rest = text
+  word = read_word(edit rest)
+  if rest.is_empty() and not word.is_empty() { word } else { none }
+}
+
+// Takes a word off the front of `rest`, with any dots or commas that belong to it. The word is
+// empty if no letter or digit is there.
+fn read_word(edit rest: Str) -> Word {
+  var word = read_run(edit rest)
+  if rest.starts_with(".") and gives_initial(word) { return word + read_more_initials(edit rest) }
+  while word.bytes.last() is some('0'..='9') and read_thousands(edit rest) is some(run) {
+    word.add(run)
+  }
+
   word
+}
+
+// Takes `.K.` or `.K` from what follows the U of U.K.
+fn read_more_initials(edit rest: Str) -> Text {
+  var initials = ""
+  while rest.strip_prefix(".") is some(after_dot) {
+    var ahead = after_dot
+    run = read_run(edit ahead)
+    if not is_initial(run) { break }
+    initials.add(run)
+    rest = ahead
+  }
+
+  if not initials.is_empty() { rest = rest.trim_prefix(".") }
+  initials
+}
+
+fn is_initial(word: Word) -> Bool {
+  word.char_count() == 1 and word.chars.all(c => unicode.script(c) is :latin)
+}
+
+// The first initial may be behind Arabic prefixes, so that لـU.K. is the same as لـUK.
+fn gives_initial(word: Word) -> Bool {
+  prefixes.words_given_by([word]).any(given => is_initial(given))
+}
+
+// Takes a comma, or an Arabic thousands separator, if exactly three digits follow it.
+fn read_thousands(edit rest: Str) -> Text? {
+  var ahead = try (rest.strip_prefix(",") else rest.strip_prefix("\u{66c}"))
+  run = read_run(edit ahead)
+  if run.bytes.skip(0, digits) != 3 { return none }
+  rest = ahead
+  run
+}
+
+// Takes letters and digits off the front of `rest`, and returns them in the standard spelling.
+fn read_run(edit rest: Str) -> Text {
+  (typed, after) = unicode.split_prefix_where(rest, c => is_part_of_word(c))
+  rest = after
+  standard_spelling(typed)
 }
 
 // Vowel marks and invisible characters, such as direction marks, don't end a word.

@@ -111,7 +111,7 @@ test "a comma is ignored between a digit and exactly three more" {
   expect split(each("1,000,000", "١٬٠٠٠٬٠٠٠", "1٬000,٠٠٠", "1\u{200f},000,\u{200f}000"))
     == ["1000000"]
   expect split("1,00 1,2345 2.5 1، 000") == ["1", "00", "1", "2345", "2", "5", "1", "000"]
-  expect split("و1,500km 1,000₂") == ["و1500km", "1", "0002"]
+  expect split("و1,500km,000 1,000₂") == ["و1500km", "000", "1", "0002"]
 }
 
 // Every text that's made of at most `count` of the pieces.
