@@ -1022,6 +1022,57 @@ test "so is a number with commas between its thousands" with scenarios {
   expect_brief_report(4, input, expected)
 }
 
+test "a hamza before و is the same on any seat" with scenarios {
+  input = """
+    search amal: مسؤول
+    search omar: غزة -مسؤول
+    search lina: شئون
+    search sami: جاؤوا
+    search zain: رئيس مؤتمر
+    story: مسئول في غزة
+    story: وزير الشؤون يزور غزة
+    story: جاءوا مع المسئُول
+    story: رييس الوفد في موتمر صحفي
+    story: تصريح لمسي\u{654}ول الشئون
+    """
+
+  expected = """
+    Stories that matched or caused a move
+      story  headline
+      1      مسئول في غزة
+      2      وزير الشؤون يزور غزة
+      3      جاءوا مع المسئُول
+      4      رييس الوفد في موتمر صحفي
+      5      تصريح لمسي\u{654}ول الشئون
+
+    Matches
+      search  first filed under  stories
+      amal    مسؤول              1 3 5
+      omar    غزة                2
+      lina    شئون               2 5
+      sami    جاؤوا              3
+      zain    رئيس               4
+
+    Moves
+      none
+
+    Comparisons
+      made by                         count
+      server 1                        0
+      server 2                        3
+      server 3                        2
+      server 4                        4
+      all servers                     9
+      all servers, had nothing moved  9
+      a single server                 25
+
+    Every search matched exactly the stories that a single server finds, once each.
+
+    """
+
+  expect_brief_report(4, input, expected)
+}
+
 // No feed makes the servers go wrong, so this stands in for a main whose servers missed a story.
 fn main_that_misses_a_story() -> u8 {
   news = feed.parse(rain) catch _ { panic("the feed is valid") }
