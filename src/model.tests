@@ -12,8 +12,9 @@ import ./protocol { Cluster, CountedWord, Move }
 pub table Topic | word: Str | spellings: Str {
   britain       | "uk"      | "uk UK U.K. u.k"
   thousand      | "1000"    | "1000 1,000 ١٬٠٠٠ ₁₀₀₀"
-  refugees      | "لاجيون"  | "لاجئون"  // This starts with a lam of its own.
-  heat          | "حر"      | "حر حَرّ"   // This has only two letters.
+  // This starts with a lam of its own.
+  refugees      | "لاجوون"  | "لاجئون لاجؤون لاجءون لاجي\u{654}\u{064f}ـون"
+  heat          | "حر"      | "حر حَرّ"  // This has only two letters.
 }
 
 pub table Conjunction | letter: Str {

@@ -78,6 +78,40 @@ test "Arabic letters that stand in for each other are the same" {
   expect split("ال\u{6a9}و\u{6cc}ت") == ["الكويت"]  // with a Persian kaf and yeh
 }
 
+// Every way to type ئ or ء, as one character or as several.
+fn hamzas() -> List<Text> {
+  single = characters("Arabic").map(c => "{c}").filter(typed => unicode.nfkc(typed) is "ئ" | "ء")
+  single + ["ي", "ى", "\u{6cc}"].flat_map(yeh => ["{yeh}\u{654}", "{yeh}\u{64f}\u{654}"])
+}
+
+test "a ئ or ء before و is ؤ, however it's typed, and whatever marks stand between" {
+  marks = characters("scx=Arabic").filter(c => unicode.category(c) is :nonspacing_mark)
+  for between in ["", "ـ", "\u{064f}ــ", "\u{200f}"] + marks.map(mark => "{mark}") {
+    for hamza in hamzas() { expect split("مس{hamza}{between}ول") == split("مسؤول") }
+  }
+}
+
+test "before any other letter, a ئ is still ي and a ء stays" {
+  for hamza in hamzas() {
+    standard = if unicode.nfkc(hamza) == "ء" { "ء" } else { "ي" }
+    for letter in "ابتثجحخدذرزسشصضطظعغفقكلمنهيa1".chars {
+      expect split("س{hamza}{letter}و") == ["س{standard}{letter}و"]
+    }
+
+    expect split("س{hamza} و") == ["س{standard}", "و"]
+  }
+
+  expect split("رئيس مؤتمر أو عيون أيوب ضوء") == ["رييس", "موتمر", "او", "عيون", "ايوب", "ضوء"]
+}
+
+test "a ؤ after a hamza is a و like any other, so a word has one standard spelling" {
+  for text in texts_of(["ء", "ئ", "ؤ", "و", "ي", "س"], 4) {
+    respelled = text.replace("ئو", "ؤو").replace("ءو", "ؤو").replace("ؤ", "و")
+    expect split(respelled) == split(text)
+    for word in split(text) { expect split(word) == [word] }
+  }
+}
+
 test "digits are the same in either script" { expect split("٢٠٢٧") == ["2027"] }
 
 test "a subscript is a digit, but a superscript ends a word" {
