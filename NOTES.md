@@ -17,6 +17,7 @@
 - A word is a run of letters and digits, with only the dots and commas that README.md allows, so any apostrophe or emoji ends one, as do the signs ﷺ and ﷻ.
 - Initials and thousands are judged in the standard spelling, so "É.U." is `eu`, Æ is two letters, and a direction mark beside a dot or comma changes nothing. The Arabic comma ، always ends a word.
 - Case, accents, Arabic vowel marks, hamza on a letter and tatweel are ignored. ى and the Persian ی are the same as ي, ک as ك, ة as ه, ٢ as 2, ø as o, and æ as ae.
+- So a hamza mark on ى or ی also makes a ئ, and a ئ or ء counts as ؤ before ؤ, as it does before و.
 - Any character but a space or an invisible one, such as a direction mark, is visible text beside a line break, even a control character. A break with no visible text on one side counts as a space.
 - A word counts once for each story that has it, however often the story repeats it, and in however many forms.
 - A search's name has no spaces or colons, and no two searches share one, even if the first was cancelled.

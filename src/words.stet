@@ -8,6 +8,7 @@ import ./prefixes
 pub type Word = Text
 
 const digits = ascii_set("0123456789")
+const hamza_above = '\u{654}'
 const tatweel = '\u{640}'  // This only stretches an Arabic word.
 const zero_width_space = '\u{200b}'
 
@@ -105,8 +106,9 @@ fn standard_spelling(typed: Str) -> Word {
 
   // NFKD turns an accent or a hamza into a separate mark, which is then left out. It doesn't take
   // apart letters such as ø and ł, but `text_search.fold` knows those.
+  decomposed = with_hamza_on_waw(unicode.nfkd(typed))
   var word = ""
-  for c in text_search.fold(unicode.fold_full(unicode.nfkd(typed))).chars {
+  for c in text_search.fold(unicode.fold_full(decomposed)).chars {
     if unicode.digit_value(c) is some(digit) {
       word.add_int(digit)
     } else if is_letter(c) and not is_arabic_modifier(c) {
@@ -115,6 +117,24 @@ fn standard_spelling(typed: Str) -> Word {
   }
 
   word
+}
+
+// A ئ or ء before و is another way to write ؤ, so it becomes the و that's under that one's hamza.
+fn with_hamza_on_waw(take decomposed: Text) -> Text {
+  if not decomposed.chars.any(c => c == 'ء' or c == hamza_above) { return decomposed }
+  var chars = decomposed.char_list(), is_before_waw = false, has_hamza = false
+  for edit c in reverse chars {
+    if c == hamza_above { has_hamza = true }
+    if not (unicode.is_digit(c) or is_letter(c)) or is_arabic_modifier(c) { continue }
+    is_yeh = c is 'ي' | 'ى' | '\u{6cc}'  // The last is Persian.
+    if is_before_waw and (c == 'ء' or (is_yeh and has_hamza)) { c = 'و' }
+    is_before_waw = c == 'و'
+    has_hamza = false
+  }
+
+  var respelled = ""
+  for c in chars { respelled.push_char(c) }
+  respelled
 }
 
 // Unicode calls these letters too: the tatweel, and the small waw and yehs that mark a long vowel.
