@@ -1073,6 +1073,53 @@ test "a hamza before و is the same on any seat" with scenarios {
   expect_brief_report(4, input, expected)
 }
 
+test "a headline is printed without its direction controls, and with a space for a tab"
+    with scenarios {
+  input = """
+    search amal: g7\r
+    search omar: storm port\r
+    story: قمة \u{2066}G7\u{2069} في روما\r
+    story: Storm\tshuts \u{202b}port\u{202c} today\r\r
+    cancel: omar\r
+    story: Storm shuts port as G7 meets\r
+    """
+
+  expected = """
+    Stories that matched or caused a move
+      story  headline
+      1      قمة G7 في روما
+      2      Storm shuts port today
+      3      Storm shuts port as G7 meets
+
+    Matches
+      search  first filed under  stories
+      amal    g7                 1 3
+      omar    storm              2
+
+    Moves
+      none
+
+    Cancelled
+      after story  search
+      2            omar
+
+    Comparisons
+      made by                         count
+      server 1                        0
+      server 2                        0
+      server 3                        1
+      server 4                        2
+      all servers                     3
+      all servers, had nothing moved  3
+      a single server                 5
+
+    Every search matched exactly the stories that a single server finds, once each.
+
+    """
+
+  expect_brief_report(4, input, expected)
+}
+
 // No feed makes the servers go wrong, so this stands in for a main whose servers missed a story.
 fn main_that_misses_a_story() -> u8 {
   news = feed.parse(rain) catch _ { panic("the feed is valid") }
