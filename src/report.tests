@@ -27,3 +27,23 @@ test "each fault is shown under its own heading" {
 
     """
 }
+
+// What the report shows for `c` in the middle of a headline.
+table as_printed(c: Char) -> Text {
+  '\t'                                      => " "
+  '\u{61c}' or '\u{200e}' or '\u{200f}'     => ""
+  '\u{202a}'..='\u{202e}'                   => ""
+  '\u{2066}'..='\u{2069}'                   => ""
+  '\u{0}'..='\u{1f}' or '\u{7f}'..='\u{9f}' => "\u{fffd}"
+  else                                      => "{c}"
+}
+
+test "a headline is printed as it was written, but for its control characters" {
+  outcome = Outcome { matches: Map.of_pairs([("amal", [1])]) }
+  for code in 0..0x1_0000 {
+    c = Char.of(u32(code)) else continue
+    if c is '\n'..='\r' | '\u{85}' | '\u{2028}' | '\u{2029}' { continue }  // These break a line.
+    expect stories_section(feed.parse("story: a{c}{c}b"), outcome).lines()[2]
+      == "  1      a{as_printed(c).repeat(2)}b"
+  }
+}
