@@ -2,6 +2,7 @@
 
 ## Open questions
 - Should initials be joined behind Arabic prefixes? In "لـU.K.", لـU isn't a one-letter word as written. They are joined, since a search must match the same stories as it would for "لـUK".
+- Should a direction control inside a search's name or word be left out of the report too? It's shown as �, since the rule for printing names only headlines.
 
 ## Rules that must always hold
 1. No story is missed. Once messages settle, my search has matched every story that came after I saved it, and before any cancellation, that fits what I typed: one that has all the words of some alternative, bare or behind the prefixes in README.md, and no excluded word.

@@ -38,9 +38,17 @@ fn stories_section(feed: Feed, outcome: Outcome) -> Text {
   for _, found in outcome.matches { mentioned.extend(found) }
   rows = feed.stories
     .filter(story => mentioned.has(story.number))
-    .map(story => row(["{story.number}", story.headline]))
+    .map(story => row(["{story.number}", for_printing(story.headline)]))
 
   section("Stories that matched or caused a move", ["story", "headline"], rows)
+}
+
+// Tabs and direction controls are ordinary in a headline, but a table would show them as U+FFFD.
+fn for_printing(headline: Str) -> Text {
+  unicode
+    .split_where(headline, c => c is '\u{202a}'..='\u{202e}' | '\u{2066}'..='\u{2069}')
+    .join("")
+    .replace("\t", " ")
 }
 
 fn matches_section(feed: Feed, outcome: Outcome) -> Text {
