@@ -96,6 +96,8 @@ pub spec fn is_listed(
   }
 }
 
+const other_line_breaks: List<Text> = ["\r", "\u{b}", "\u{c}", "\u{85}", "\u{2028}", "\u{2029}"]
+
 const joining_word_message =
   "AND, NOT and و can't be used: words side by side are all required, and - excludes one"
 
@@ -136,7 +138,7 @@ fn Feed.add_line(edit self, bytes: [u8]) {
   line = trim(bytes.utf8() else fail Problem.not_utf8)
 
   // What follows the break looks like a line of its own, and may be a cancellation.
-  if line.chars.any(c => is_line_break(c)) { fail Problem.hidden_line }
+  if other_line_breaks.any(line_break => line.contains(line_break)) { fail Problem.hidden_line }
   if line.is_empty() or line.starts_with("#") { return }
   (label, some(text)) = line.cut(':') else fail Problem.unknown_line
   match terms(label) {
@@ -185,10 +187,6 @@ fn Feed.cancel(edit self, text: Str) {
   cancellation = Cancellation { search, after: @stories.size }
   @cancellations[name] = cancellation
   @items.push(:cancellation(cancellation))
-}
-
-fn is_line_break(c: Char) -> Bool {
-  c is '\r' | '\u{b}' | '\u{c}' | '\u{85}' | '\u{2028}' | '\u{2029}'
 }
 
 fn contradicts(required: [Word], excluded: Set<Word>) -> Bool {

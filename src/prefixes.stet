@@ -55,6 +55,7 @@ fn add_forms(whole: Word, edit found: Set<Word>) {
   }
 
   found.add(whole)
+  if whole.is_ascii() { return }  // This saves adding an English word twice.
   add_after_conjunction(whole, edit found)
   rest = whole.strip_prefix("و") else whole.strip_prefix("ف")
   if rest is some(left) { add_after_conjunction(left, edit found) }

@@ -66,6 +66,7 @@ fn is_initial(word: Word) -> Bool {
 
 // The first initial may be behind Arabic prefixes, so that لـU.K. is the same as لـUK.
 fn gives_initial(word: Word) -> Bool {
+  if word.is_ascii() { return is_initial(word) }
   prefixes.words_given_by([word]).any(given => is_initial(given))
 }
 
@@ -87,10 +88,17 @@ fn read_run(edit rest: Str) -> Text {
 
 // Vowel marks and invisible characters, such as direction marks, don't end a word.
 fn is_part_of_word(c: Char) -> Bool {
-  is_letter(c)
+  if c < '\u{80}' { return is_plain(c) }
+  is_plain(c)
+    or is_letter(c)
     or unicode.is_digit(c)
     or c is '₀'..='₉'
     or (unicode.category(c) is :nonspacing_mark | :format and c != zero_width_space)
+}
+
+// Most words have only these, which have no accent or hamza, and so need none of Unicode's tables.
+fn is_plain(c: Char) -> Bool {
+  c is 'a'..='z' | 'A'..='Z' | '0'..='9' | '\u{627}'..='\u{63a}' | '\u{641}'..='\u{64a}'
 }
 
 // Unicode calls a few signs letters, though a reader sees them as standing beside a word.
@@ -103,11 +111,15 @@ table is_letter(c: Char) -> Bool {
 
 fn standard_spelling(typed: Str) -> Word {
   if typed.is_ascii() { return typed.lower_ascii() }
+  var word = ""
+  if typed.chars.all(c => is_plain(c)) {
+    for c in typed.chars { word.push_char(standard_letter(c.lower_ascii())) }
+    return word
+  }
 
   // NFKD turns an accent or a hamza into a separate mark, which is then left out. It doesn't take
   // apart letters such as ø and ł, but `text_search.fold` knows those.
   decomposed = with_hamza_on_waw(unicode.nfkd(typed))
-  var word = ""
   for c in text_search.fold(unicode.fold_full(decomposed)).chars {
     if unicode.digit_value(c) is some(digit) {
       word.add_int(digit)

@@ -72,6 +72,13 @@ test "Arabic vowel marks, stretching and direction marks are ignored" {
   expect split(each("مَطَرٌ", "مطـــر", "\u{200f}مطر\u{200f}", "\u{fee3}\u{fec4}\u{feae}")) == ["مطر"]
 }
 
+// A word of plain letters is spelled by a quicker route than one with a mark.
+test "so any letter or digit is the same with a vowel mark as without" {
+  for letter in (characters("Arabic") + characters("ASCII")).filter(c => is_part_of_word(c)) {
+    expect split("س{letter}") == split("سَ{letter}")
+  }
+}
+
 test "Arabic letters that stand in for each other are the same" {
   expect split("إضراب أزمة آثار ٱتفاق") == split("اضراب ازمه اثار اتفاق")
   expect split("مستشفى") == split("مستشفي")
