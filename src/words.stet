@@ -14,14 +14,15 @@ const zero_width_space = '\u{200b}'
 
 // Returns the words of `text` in order, with any repeats.
 pub fn split(text: Str) -> List<Word> {
+  claim terminates
+
   var found = List<Word>(), rest = text
-  while not rest.is_empty() {
-    rest = unicode.split_prefix_where(rest, c => not is_part_of_word(c)).1
+  loop {
     word = read_word(edit rest)
     if not word.is_empty() { found.push(word) }
+    (_, separator_size) = rest.decode_char(0) else return found
+    rest = rest[separator_size..]
   }
-
-  found
 }
 
 // Returns none unless `text` is one word and nothing else.
@@ -30,10 +31,13 @@ pub fn only_word(text: Str) -> Word? {
   if text.starts_with("{tatweel}") { return none }
   var rest = text
   word = read_word(edit rest)
-  if rest.is_empty() and not word.is_empty() { word } else { none }
+
+  // Only initials have a dot inside them, and they may have a last one too.
+  is_all_read = rest.is_empty() or (rest == "." and text.count(".") > 1)
+  if is_all_read and not word.is_empty() { word } else { none }
 }
 
-// Takes a word off the front of `rest`, with any dots or commas that belong to it. The word is
+// Takes a word off the front of `rest`, with any dots or commas that are inside it. The word is
 // empty if no letter or digit is there.
 fn read_word(edit rest: Str) -> Word {
   var word = read_run(edit rest)
@@ -45,7 +49,7 @@ fn read_word(edit rest: Str) -> Word {
   word
 }
 
-// Takes `.K.` or `.K` from what follows the U of U.K.
+// Takes `.K` from what follows the U of U.K.
 fn read_more_initials(edit rest: Str) -> Text {
   var initials = ""
   while rest.strip_prefix(".") is some(after_dot) {
@@ -56,7 +60,6 @@ fn read_more_initials(edit rest: Str) -> Text {
     rest = ahead
   }
 
-  if not initials.is_empty() { rest = rest.trim_prefix(".") }
   initials
 }
 
