@@ -1,9 +1,5 @@
 # Notes
 
-## Open questions
-- Should initials be joined behind Arabic prefixes? In "لـU.K.", لـU isn't a one-letter word as written. They are joined, since a search must match the same stories as it would for "لـUK".
-- Should a direction control inside a search's name or word be left out of the report too? It's shown as �, since the rule for printing names only headlines.
-
 ## Rules that must always hold
 1. No story is missed. Once messages settle, my search has matched every story that came after I saved it, and before any cancellation, that fits what I typed: one that has all the words of some alternative, bare or behind the prefixes in README.md, and no excluded word.
 2. I'm never told of a story that doesn't match my search, or of the same story twice, however many of my alternatives it has, and wherever they're filed or moving.
@@ -15,7 +11,7 @@
 8. Whichever of the spellings in README.md I or the journalist typed, my search matches the same stories, once each.
 
 ## Other rules
-- A word is a run of letters and digits, with only the dots and commas that README.md allows, so any apostrophe or emoji ends one, as do the signs ﷺ and ﷻ.
+- A word is a run of letters and digits, with only the dots and commas that README.md allows, so an apostrophe or an emoji ends one, as do the signs ﷺ and ﷻ. But a keycap such as 1️⃣ counts as its digit, so `storm` misses "Storm1️⃣".
 - Initials and thousands are judged in the standard spelling, so "É.U." is `eu`, Æ is two letters, and a direction mark beside a dot or comma changes nothing. The Arabic comma ، always ends a word.
 - Case, accents, Arabic vowel marks, hamza on a letter and tatweel are ignored. ى and the Persian ی are the same as ي, ک as ك, ة as ه, ٢ as 2, ø as o, and æ as ae.
 - So a hamza mark on ى or ی also makes a ئ, and a ئ or ء counts as ؤ before ؤ, as it does before و.
@@ -26,6 +22,7 @@
 - The outer side of a bracket needs a space, even next to another bracket or `OR`, so `(a OR b)(c OR d)` is refused.
 - A search is refused if an alternative or a choice requires no word, or if any alternative requires a word that the search excludes. One bad line refuses the whole feed.
 - A word that's repeated within an alternative counts once, in its first place. Repeated alternatives are kept, and count towards the limit of 64.
+- A direction control (U+202A to U+202E, or U+2066 to U+2069) inside a search's name or word is shown as �.
 - The report spells a word as it was first typed, in the feed's order, by a search that requires it.
 - Each alternative of a new search is filed under its rarest required word at the story that the search was saved after. That isn't listed as a move.
 - Of equally rare words, an alternative keeps the one that it's under, and otherwise takes the first that it names.
