@@ -21,6 +21,25 @@ fn with_tool(scene: fn()) {
   scenarios.run(main, autostart: false, files: [("rain.txt", rain)], scene)
 }
 
+const no_faults = "--crashes 0 --loss 0 --duplicates 0 --delay 1"
+
+// A test that calls this runs once with each. Only a brief report is the same for both.
+fn no_faults_or_many() -> Str { each(no_faults, "--crashes 20 --loss 60 --delay 50") }
+
+fn expect_report(options: Str, input: Str, stdout: Str) {
+  with_tool(() => {
+    expect run_command(options, input: input) == CommandResult { exit_code: 0, stdout }
+  })
+}
+
+// The feed with these lines exits with 2, and prints nothing but the message.
+fn expect_refusal(lines: [Str], message: Str) {
+  with_tool(() => {
+    expect run_command("", input: lines.join("\n"))
+      == CommandResult { exit_code: 2, stderr: "refile: {message}\n" }
+  })
+}
+
 test "lists the matches, the moves and the comparisons, whatever the faults" with scenarios {
   faults = each("", "--seed 2 --crashes 20", "--loss 100 --duplicates 100 --delay 50")
   expected = """
@@ -76,16 +95,6 @@ test "a brief report lacks only the crashes and packets, so no fault changes it"
   })
 }
 
-fn expect_report(options: Str, input: Str, stdout: Str) {
-  with_tool(() => {
-    expect run_command(options, input: input) == CommandResult { exit_code: 0, stdout }
-  })
-}
-
-fn expect_calm_report(servers: Int, input: Str, stdout: Str) {
-  expect_report("--servers {servers} --loss 0 --duplicates 0 --delay 1 --crashes 0", input, stdout)
-}
-
 test "a word is found, or excluded, behind its Arabic prefixes" with scenarios {
   input = """
     search amal: ميناء إضراب
@@ -134,7 +143,7 @@ test "a word is found, or excluded, behind its Arabic prefixes" with scenarios {
 
     """
 
-  expect_calm_report(1, input, expected)
+  expect_report("--servers 1 {no_faults}", input, expected)
 }
 
 test "a search's own words aren't shortened, and endings stay on" with scenarios {
@@ -188,7 +197,7 @@ test "a search's own words aren't shortened, and endings stay on" with scenarios
 
     """
 
-  expect_calm_report(1, input, expected)
+  expect_report("--servers 1 {no_faults}", input, expected)
 }
 
 test "what's left behind a prefix needs three letters, or two behind the article" with scenarios {
@@ -243,7 +252,7 @@ test "what's left behind a prefix needs three letters, or two behind the article
 
     """
 
-  expect_calm_report(1, input, expected)
+  expect_report("--servers 1 {no_faults}", input, expected)
 }
 
 test "a word counts once for each story that has it in any form" with scenarios {
@@ -289,7 +298,7 @@ test "a word counts once for each story that has it in any form" with scenarios 
 
     """
 
-  expect_calm_report(3, input, expected)
+  expect_report("--servers 3 {no_faults}", input, expected)
 }
 
 test "OR separates alternatives" with scenarios {
@@ -584,13 +593,6 @@ test "moves are ordered by story, then name, then the alternative's number" with
 
 fn quiet_stories(count: Size) -> Text { List.filled(count, "story: Markets steady").join("\n") }
 
-// The report is the same on a calm network as on a stormy one.
-fn expect_brief_report(servers: Int, input: Str, stdout: Str) {
-  faults =
-    each("--crashes 0 --loss 0 --duplicates 0 --delay 1", "--crashes 20 --loss 60 --delay 50")
-  expect_report("--brief --servers {servers} {faults}", input, stdout)
-}
-
 test "a cancelled search keeps its matches, and gets no more" with scenarios {
   input = """
     search amal: port strike
@@ -634,7 +636,7 @@ test "a cancelled search keeps its matches, and gets no more" with scenarios {
 
     """
 
-  expect_brief_report(4, input, expected)
+  expect_report("--brief --servers 4 {no_faults_or_many()}", input, expected)
 }
 
 test "all of its alternatives are cancelled with it" with scenarios {
@@ -693,7 +695,7 @@ test "all of its alternatives are cancelled with it" with scenarios {
 
     """
 
-  expect_brief_report(7, input, expected)
+  expect_report("--brief --servers 7 {no_faults_or_many()}", input, expected)
 }
 
 test "a search is cancelled where it has moved to, and moves no more" with scenarios {
@@ -751,7 +753,7 @@ test "a search is cancelled where it has moved to, and moves no more" with scena
 
     """
 
-  expect_brief_report(4, input, expected)
+  expect_report("--brief --servers 4 {no_faults_or_many()}", input, expected)
 }
 
 test "cancellations are listed in the feed's order, and a new name starts afresh" with scenarios {
@@ -804,7 +806,7 @@ test "cancellations are listed in the feed's order, and a new name starts afresh
 
     """
 
-  expect_brief_report(2, input, expected)
+  expect_report("--brief --servers 2 {no_faults_or_many()}", input, expected)
 }
 
 test "the last story before a cancellation still matches, and still causes its move"
@@ -851,7 +853,7 @@ test "the last story before a cancellation still matches, and still causes its m
 
     """
 
-  expect_brief_report(2, input, expected)
+  expect_report("--brief --servers 2 {no_faults_or_many()}", input, expected)
 }
 
 test "a number or a short Latin word is found behind prefixes, and اللاجئين behind ل"
@@ -962,7 +964,7 @@ test "initials with dots between them are one word" with scenarios {
 
     """
 
-  expect_brief_report(4, input, expected)
+  expect_report("--brief --servers 4 {no_faults_or_many()}", input, expected)
 }
 
 test "so is a number with commas between its thousands" with scenarios {
@@ -1019,7 +1021,7 @@ test "so is a number with commas between its thousands" with scenarios {
 
     """
 
-  expect_brief_report(4, input, expected)
+  expect_report("--brief --servers 4 {no_faults_or_many()}", input, expected)
 }
 
 test "a hamza before و is the same on any seat" with scenarios {
@@ -1070,7 +1072,7 @@ test "a hamza before و is the same on any seat" with scenarios {
 
     """
 
-  expect_brief_report(4, input, expected)
+  expect_report("--brief --servers 4 {no_faults_or_many()}", input, expected)
 }
 
 test "a headline is printed without its direction controls, and with a space for a tab"
@@ -1117,7 +1119,7 @@ test "a headline is printed without its direction controls, and with a space for
 
     """
 
-  expect_brief_report(4, input, expected)
+  expect_report("--brief --servers 4 {no_faults_or_many()}", input, expected)
 }
 
 // No feed makes the servers go wrong, so this stands in for a main whose servers missed a story.
@@ -1174,13 +1176,6 @@ test "a feed that's missing or wrong exits with 2" with scenarios {
       exit_code: 2,
       stderr: "refile: line 2: a search must require at least one word\n",
     }
-  })
-}
-
-fn expect_refusal(lines: [Str], message: Str) {
-  with_tool(() => {
-    expect run_command("", input: lines.join("\n"))
-      == CommandResult { exit_code: 2, stderr: "refile: {message}\n" }
   })
 }
 
