@@ -24,7 +24,7 @@ test "a single server compares each alternative with each later story, even a re
   expect on_single_server(news) == 4 * 2 + 1
 }
 
-test "both count only the stories between saving and cancelling" {
+test "both baselines count only the stories between saving and cancelling" {
   news = feed.parse("""
     story: a b
     search amal: a OR b

@@ -66,7 +66,7 @@ test "any order of messages gives the model's outcome" (world: World, seed: Int)
   expect run_in_random_order(world, seed) == world.expected()
 }
 
-test "so does a long feed, in which searches move again and again" {
+test "any order of messages gives the model's outcome on a long feed with many moves" {
   seed = each(0..40)
   world = busy_world(seed)
   expect world.expected().moves.size >= 10

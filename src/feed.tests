@@ -58,7 +58,7 @@ test "a search contradicts itself if a required word gives an excluded one" {
   expect problem_with("search a: {refused}") == :contradiction
 }
 
-test "but not if it's the other way round, or they only give the same word" {
+test "a search may exclude a prefixed form of a required word, or one that gives the same word" {
   allowed = each("ميناء -الميناء", "بميناء -الميناء", "البطاقة -طاقة", "فسد -سد", "الميناء ميناء")
   expect problem_with("search a: {allowed}") is none
 }
@@ -81,7 +81,7 @@ test "the only punctuation or symbol that a term can have is a - before it" {
   }
 }
 
-test "but it can have the dots of initials, and the commas of a number" {
+test "a term can have the dots of initials, and the commas of a number" {
   feed = parse("search a: U.K. (1,000 OR O.R.) -U.S. -٢٬٠٠٠")
   expect feed.searches["a"].alternatives == [["uk", "1000"], ["uk", "or"]]
   expect feed.searches["a"].excluded == ["us", "2000"]
@@ -174,7 +174,7 @@ test "an excluded word applies to the whole search, wherever it stands" {
   expect feed.stories.map(story => feed.searches["a"].matches(story)) == [true, true, false, false]
 }
 
-test "so it can't contradict a word of any alternative" {
+test "a search can't exclude a word that any of its alternatives requires" {
   typed = each("storm -flood OR flood", "flood OR storm -flood", "storm -كرة OR الكرة نهائي")
   expect problem_with("search a: {typed}") == :contradiction
 }
@@ -203,7 +203,7 @@ test "a bracket touches its word or stands alone, whatever direction marks are a
   expect parse(line).spellings.values() == ["Port", "مرفأ"]
 }
 
-test "it can't touch anything on its outer side" {
+test "a bracket can't touch anything on its outer side" {
   typed =
     each("port(s)", "x(a OR b)", "(a OR b)x", "(a OR b)(c OR d)", "(a OR b)OR c", "(a OR b)-c")
   expect problem_with("search a: {typed}") == :not_one_word
@@ -223,7 +223,7 @@ test "brackets that are wrong are refused, each for its own reason" {
   expect_problem(:contradiction, ["(a OR b) -b", "-كرة (a OR الكرة b)"])
 }
 
-test "the limit counts what brackets multiply out to, and isn't slow to refuse" {
+test "the limit of 64 counts what brackets multiply out to, and isn't slow to refuse" {
   pair = " (a OR b)"
   expect alternatives_in("search a:{pair.repeat(6)}").size == 64
   expect alternatives_in("search a:{pair.repeat(5)} OR{pair.repeat(5)}").size == 64

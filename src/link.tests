@@ -74,4 +74,6 @@ test "whatever the network does, every message is delivered once and in order" (
   expect_all_delivered(steps)
 }
 
-test "so is a backlog that takes two batches" { expect_all_delivered(List.filled(257, Step.push)) }
+test "a backlog that takes two batches is delivered once and in order" {
+  expect_all_delivered(List.filled(257, Step.push))
+}

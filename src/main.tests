@@ -40,7 +40,7 @@ fn expect_refusal(lines: [Str], message: Str) {
   })
 }
 
-test "lists the matches, the moves and the comparisons, whatever the faults" with scenarios {
+test "the report has the same matches, moves and comparisons, whatever the faults" with scenarios {
   faults = each("", "--seed 2 --crashes 20", "--loss 100 --duplicates 100 --delay 50")
   expected = """
     Stories that matched or caused a move
@@ -341,7 +341,7 @@ test "OR separates alternatives" with scenarios {
   expect_report("--brief", input, expected)
 }
 
-test "so does أو, and only a search with several has them listed" with scenarios {
+test "أو separates alternatives, and only a search with several has them listed" with scenarios {
   input = """
     search amal: عاصفة
     search omar: عاصفة أو سيول
@@ -639,7 +639,7 @@ test "a cancelled search keeps its matches, and gets no more" with scenarios {
   expect_report("--brief --servers 4 {no_faults_or_many()}", input, expected)
 }
 
-test "all of its alternatives are cancelled with it" with scenarios {
+test "all of a search's alternatives are cancelled with it" with scenarios {
   input = """
     search ليلى: (port OR harbour) strike OR (ميناء أو مرفأ) إضراب -football
     search omar: مرفأ
@@ -967,7 +967,8 @@ test "initials with dots between them are one word" with scenarios {
   expect_report("--brief --servers 4 {no_faults_or_many()}", input, expected)
 }
 
-test "so is a number with commas between its thousands" with scenarios {
+test "a number with commas between its thousands is one word, and a subscript is a digit"
+    with scenarios {
   input = """
     search amal: 1000 dead
     search omar: 500 dead
@@ -1145,7 +1146,7 @@ test "a run that's wrong says so, and exits with 1" with scenarios {
   })
 }
 
-test "lists the faults that it injected" with scenarios {
+test "the report lists the faults that were injected" with scenarios {
   with_tool(() => {
     calm = run_command("rain.txt --crashes 0 --loss 0 --duplicates 0").stdout
     expect calm.contains("Crashes\n  none\n") and calm.contains(" sent, 0 lost and 0 duplicated")
@@ -1186,7 +1187,7 @@ test "a search that excludes what's behind its own prefix exits with 2" with sce
   )
 }
 
-test "so does one with a joining word, and the message says how searches work" with scenarios {
+test "a joining word exits with 2, and the message says how searches work" with scenarios {
   message = "AND, NOT and و can't be used: words side by side are all required, and - excludes one"
   expect_refusal(
     [
@@ -1198,7 +1199,7 @@ test "so does one with a joining word, and the message says how searches work" w
   )
 }
 
-test "so does an alternative that requires no word, or one that's excluded" with scenarios {
+test "an alternative that requires no word, or an excluded one, exits with 2" with scenarios {
   expect_refusal(
     ["search amal: storm OR flood", "search omar: storm OR -football"],
     "line 2: each side of OR or أو must require at least one word",
@@ -1209,7 +1210,7 @@ test "so does an alternative that requires no word, or one that's excluded" with
   )
 }
 
-test "so does a cancellation that doesn't name one running search" with scenarios {
+test "a cancellation that doesn't name one running search exits with 2" with scenarios {
   expect_refusal(
     ["search Amal: port", "story: Port reopens", "cancel: amal", "search amal: strike"],
     "line 3: no earlier search has this name, which must be written just as it was saved",
@@ -1224,28 +1225,28 @@ test "so does a cancellation that doesn't name one running search" with scenario
   )
 }
 
-test "so does a search that takes a cancelled one's name" with scenarios {
+test "a search that takes a cancelled one's name exits with 2" with scenarios {
   expect_refusal(
     ["search amal: port", "story: Port reopens", "cancel: amal", "", "search amal: port strike"],
     "line 5: an earlier search has this name",
   )
 }
 
-test "so does an unknown line, and the message shows each form" with scenarios {
+test "an unknown line exits with 2, and the message shows each form" with scenarios {
   expect_refusal(
     ["search amal: port", "cancel amal"],
     "line 2: expected `story: HEADLINE`, `search NAME: WORDS` or `cancel: NAME`",
   )
 }
 
-test "so does a term with a dot that doesn't follow initials" with scenarios {
+test "a term with a dot that doesn't follow initials exits with 2" with scenarios {
   expect_refusal(
     ["search amal: U.K. -U.S. 1,000", "search omar: storm.", "story: Storm hits U.K."],
     "line 2: a term is one word, with no punctuation or symbol but a plain - before it",
   )
 }
 
-test "so does a line that hides another behind a line break other than LF" with scenarios {
+test "a line that hides another behind a line break other than LF exits with 2" with scenarios {
   reason = "only LF or CR LF can end a line, but this one has another line break inside it"
   expect_refusal(
     ["search a: storm\r", "story: calm\rcancel: a\r", "story: storm\r", ""],

@@ -22,7 +22,7 @@ test "a newsroom settles, with the model's outcome" (world: World, seed: Int) {
   expect settle_in_random_order(world, seed) == world.expected()
 }
 
-test "so does one with a long feed, in which searches move again and again" {
+test "a newsroom settles with the model's outcome on a long feed with many moves" {
   seed = each(0..10)
   expect settle_in_random_order(busy_world(seed), seed) == busy_world(seed).expected()
 }

@@ -26,7 +26,7 @@ test "a story that's told twice is listed twice" {
   expect outcome.matches["amal"] == [1, 3, 3]
 }
 
-test "so is a move" {
+test "a move that's reported twice is listed twice" {
   outcome = outcome_of([:moved(move_after(4)), :moved(move_after(2)), :moved(move_after(4))])
   expect outcome.moves == [move_after(2), move_after(4), move_after(4)]
 }

@@ -39,7 +39,7 @@ test "three letters or digits have to be left, or two behind the article" {
   expect_also(each("فسد", "الم", "ال", "و", ""), "")
 }
 
-test "but any length will do if it starts with a digit or a letter from a to z" {
+test "what's left may be of any length if it starts with a digit or a letter from a to z" {
   expect_also("لـG7", "g7")
   expect_also("ب٢٠", "20")
   expect_also("والـ5", "الـ5 5")

@@ -89,7 +89,7 @@ fn amal_cancelled(after: StoryNumber) -> ToServer {
   :cancellation(Cancellation { search: feed.parse(strike_news).searches["amal"], after })
 }
 
-test "a search that's cancelled on its shelf is never compared again, and is dropped" {
+test "an alternative that's cancelled on its shelf is never compared again, and is dropped" {
   stories = feed.parse(strike_news).stories
   var server = Server(0, alone)
   _ = server.replies(amal_filed())
@@ -103,7 +103,7 @@ test "a search that's cancelled on its shelf is never compared again, and is dro
   expect server.comparisons == 1
 }
 
-test "one that arrives after its cancellation still gets the stories before that, and no more" {
+test "an alternative that arrives after its cancellation gets just the stories before that" {
   stories = feed.parse(strike_news).stories
   var server = Server(0, Cluster { ..alone, policy: Policy { window: 10, hot: 10 } })
   for story in stories[..2] { _ = server.replies(:story(story)) }
@@ -113,7 +113,7 @@ test "one that arrives after its cancellation still gets the stories before that
   expect server.comparisons == 2 and server.shelves["port"].filings.is_empty()
 }
 
-test "one that's cancelled during a review finishes its move, and gets nothing after it" {
+test "an alternative that's cancelled during a review finishes its move, and gets no more" {
   stories = feed.parse(strike_news).stories
   var server = Server(0, alone)
   _ = server.replies(amal_filed())

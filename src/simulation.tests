@@ -26,7 +26,7 @@ test "no faults change the model's matches, moves or comparisons" (
   expect run_world(world, Faults { seed, packets, crashes }).outcome == world.expected()
 }
 
-test "nor do they on a long feed, where crashes interrupt moves" {
+test "no faults change the model's outcome on a long feed, where crashes interrupt moves" {
   seed = each(0..25)
   world = busy_world(seed)
   faults = faults_of(seed, each(0, 30, 90), 20, each(1, 10), 25)

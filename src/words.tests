@@ -4,7 +4,7 @@ test "punctuation and symbols end a word" {
   expect split("storm\u{200b}warning") == ["storm", "warning"]
 }
 
-test "so do the signs that Unicode calls letters" {
+test "the signs that Unicode calls letters end a word" {
   expect split("مولد النبي محمد\u{fdfa}") == ["مولد", "النبي", "محمد"]
   expect split("\u{2139}\u{fe0f}Storm warning") == ["storm", "warning"]
   expect split("Gaza\u{2bc}s port") == ["gaza", "s", "port"]
@@ -37,7 +37,7 @@ test "case and accents are ignored" {
   expect split(each("CAFE", "Café", "cafe\u{301}")) == ["cafe"]
 }
 
-test "so are those that Unicode doesn't take apart" {
+test "accents and marks that Unicode doesn't take apart are ignored" {
   expect split("Kılıçdaroğlu") == split("KILIÇDAROĞLU")
   expect split("Ørsted Łódź Đoković") == ["orsted", "lodz", "dokovic"]
   expect split("لَهُ\u{6e5}") == ["له"]
@@ -73,7 +73,7 @@ test "Arabic vowel marks, stretching and direction marks are ignored" {
 }
 
 // A word of plain letters is spelled by a quicker route than one with a mark.
-test "so any letter or digit is the same with a vowel mark as without" {
+test "any letter or digit is the same with a vowel mark as without" {
   for letter in (characters("Arabic") + characters("ASCII")).filter(c => is_part_of_word(c)) {
     expect split("س{letter}") == split("سَ{letter}")
   }
@@ -98,7 +98,7 @@ test "a ئ or ء before و is ؤ, however it's typed, and whatever marks stand b
   }
 }
 
-test "before any other letter, a ئ is still ي and a ء stays" {
+test "before any letter but و, a ئ is ي and a ء stays" {
   for hamza in hamzas() {
     standard = if unicode.nfkc(hamza) == "ء" { "ء" } else { "ي" }
     for letter in "ابتثجحخدذرزسشصضطظعغفقكلمنهيa1".chars {
@@ -143,7 +143,7 @@ test "initials are Latin, and have just a dot between each" {
   expect split("ق.م. Α.Ε. م.K") == ["ق", "م", "α", "ε", "م", "k"]
 }
 
-test "they can stand behind Arabic prefixes, but not behind a word" {
+test "initials can stand behind Arabic prefixes, but not behind a word" {
   expect split("لـU.K. والـU.S.A") == split("لـUK والـUSA")
   expect split("فيتامينC.D") == ["فيتامينc", "d"]
 }
@@ -186,7 +186,7 @@ fn is_lone_letter(text: Str, at: Int) -> Bool {
   text[at].is_letter() and not [text[at - 1], text[at + 1]].any(c => c.is_letter() or c.is_digit())
 }
 
-test "any other dot or comma ends a word, and can't be in a term" {
+test "a dot or comma outside initials and thousands ends a word, and can't be in a term" {
   for text in texts_of(["u", "1", "00", ".", ",", " ", "k.", ",000"], 5) {
     parts = without_inner_marks(text).split_in(ascii_set(" .,")).map(part => copy part)
     expect split(text) == parts.filter(part => not part.is_empty())
