@@ -1,4 +1,6 @@
-// These tests run the real main on a simulated machine.
+// These tests run the real main on a simulated machine. They cover the report, the options and the
+// exit codes. Those in command/ use the same helpers, and each file there covers one part of a
+// feed.
 import server/scenarios { CommandResult, run_command, start_command }
 
 const rain = """
@@ -87,6 +89,17 @@ test "a brief report lacks only the crashes and packets, so no fault changes it"
   })
 }
 
+test "the report lists the faults that were injected" with scenarios {
+  with_tool(() => {
+    calm = run_command("rain.txt --crashes 0 --loss 0 --duplicates 0").stdout
+    expect calm.contains("Crashes\n  none\n") and calm.contains(" sent, 0 lost and 0 duplicated")
+    stormy = run_command("rain.txt --crashes 7 --loss 50 --duplicates 50").stdout
+    (_, some(crashes)) = stormy.cut_text("inputs replayed\n") else panic("no crashes are listed")
+    expect crashes.cut_text("\n\n").0.lines().size == 7
+    expect not stormy.contains(" 0 lost") and not stormy.contains(" 0 duplicated")
+  })
+}
+
 test "a headline is printed without its direction controls, and with a space for a tab"
     with scenarios {
   input = """
@@ -134,37 +147,10 @@ test "a headline is printed without its direction controls, and with a space for
   expect_report("--brief --servers 4 {no_faults_or_many()}", input, expected)
 }
 
-// No feed makes the servers go wrong, so this stands in for a main whose servers missed a story.
-fn main_that_misses_a_story() -> u8 {
-  news = feed.parse(rain) catch _ { panic("the feed is valid") }
-  options = Options { file: none }
-  var run = simulation.run(news.items, options.cluster(), options.faults())
-  run.outcome.matches["lina"].clear()
-  conclude(news, run, is_brief: false)
-}
-
-test "a run that's wrong says so, and exits with 1" with scenarios {
-  scenarios.run(main_that_misses_a_story, autostart: false, () => {
-    result = run_command("")
-    expect result.exit_code == 1 and not result.stdout.contains("Every search matched")
-    expect result.stdout.ends_with("""
-
-      WRONG: these searches differ from a single server
-        search  expected
-        lina    10
-
-      """)
-  })
-}
-
-test "the report lists the faults that were injected" with scenarios {
+test "a feed can't send control characters to the terminal" with scenarios {
   with_tool(() => {
-    calm = run_command("rain.txt --crashes 0 --loss 0 --duplicates 0").stdout
-    expect calm.contains("Crashes\n  none\n") and calm.contains(" sent, 0 lost and 0 duplicated")
-    stormy = run_command("rain.txt --crashes 7 --loss 50 --duplicates 50").stdout
-    (_, some(crashes)) = stormy.cut_text("inputs replayed\n") else panic("no crashes are listed")
-    expect crashes.cut_text("\n\n").0.lines().size == 7
-    expect not stormy.contains(" 0 lost") and not stormy.contains(" 0 duplicated")
+    stdout = run_command("", input: "search a\u{1b}[2J: rain\nstory: Rain \u{1b}[H").stdout
+    expect stdout.contains("a\u{fffd}[2J") and stdout.contains("Rain \u{fffd}[H")
   })
 }
 
@@ -197,10 +183,26 @@ test "an option that's out of range exits with 2" with scenarios {
   })
 }
 
-test "a feed can't send control characters to the terminal" with scenarios {
-  with_tool(() => {
-    stdout = run_command("", input: "search a\u{1b}[2J: rain\nstory: Rain \u{1b}[H").stdout
-    expect stdout.contains("a\u{fffd}[2J") and stdout.contains("Rain \u{fffd}[H")
+// No feed makes the servers go wrong, so this stands in for a main whose servers missed a story.
+fn main_that_misses_a_story() -> u8 {
+  news = feed.parse(rain) catch _ { panic("the feed is valid") }
+  options = Options { file: none }
+  var run = simulation.run(news.items, options.cluster(), options.faults())
+  run.outcome.matches["lina"].clear()
+  conclude(news, run, is_brief: false)
+}
+
+test "a run that's wrong says so, and exits with 1" with scenarios {
+  scenarios.run(main_that_misses_a_story, autostart: false, () => {
+    result = run_command("")
+    expect result.exit_code == 1 and not result.stdout.contains("Every search matched")
+    expect result.stdout.ends_with("""
+
+      WRONG: these searches differ from a single server
+        search  expected
+        lina    10
+
+      """)
   })
 }
 
