@@ -1,6 +1,5 @@
-// These tests run the real main on a simulated machine. They cover the report, the options and the
-// exit codes. Those in command/ use the same helpers, and each file there covers one part of a
-// feed.
+// These tests run the real main on a simulated machine, and cover the report, the options and the
+// exit codes. Each file in command/ uses the same helpers to cover one more subject.
 import server/scenarios { CommandResult, run_command, start_command }
 
 const rain = """
@@ -97,6 +96,77 @@ test "the report lists the faults that were injected" with scenarios {
     (_, some(crashes)) = stormy.cut_text("inputs replayed\n") else panic("no crashes are listed")
     expect crashes.cut_text("\n\n").0.lines().size == 7
     expect not stormy.contains(" 0 lost") and not stormy.contains(" 0 duplicated")
+  })
+}
+
+test "a feed with no searches or stories still gets a report" with scenarios {
+  expected = """
+    Stories that matched or caused a move
+      none
+
+    Matches
+      none
+
+    Moves
+      none
+
+    Comparisons
+      made by                         count
+      server 1                        0
+      server 2                        0
+      all servers                     0
+      all servers, had nothing moved  0
+      a single server                 0
+
+    Every search matched exactly the stories that a single server finds, once each.
+
+    """
+
+  expect_report("--brief --servers 2", "# Nothing yet\n", expected)
+}
+
+test "a file may have a byte-order mark, direction marks, and headlines that look like commands"
+    with scenarios {
+  monday = """
+    \u{feff}# Monday
+
+    search أمل: \u{200f}مطر \u{200f}-ثلج
+    story:
+    story: عاجل: مطر غزير
+
+    story: مطر وثلج
+    story: cancel: أمل
+    story: مطر في الشمال
+    """
+
+  expected = """
+    Stories that matched or caused a move
+      story  headline
+      2      عاجل: مطر غزير
+      5      مطر في الشمال
+
+    Matches
+      search  first filed under  stories
+      أمل     مطر                2 5
+
+    Moves
+      none
+
+    Comparisons
+      made by                         count
+      server 1                        0
+      server 2                        3
+      all servers                     3
+      all servers, had nothing moved  3
+      a single server                 5
+
+    Every search matched exactly the stories that a single server finds, once each.
+
+    """
+
+  scenarios.run(main, autostart: false, files: [("monday.txt", monday)], () => {
+    expect run_command("monday.txt --brief --servers 2")
+      == CommandResult { exit_code: 0, stdout: expected }
   })
 }
 

@@ -266,3 +266,57 @@ test "the last story before a cancellation still matches, and still causes its m
 
   expect_report("--brief --servers 2 {no_faults_or_many()}", input, expected)
 }
+
+test "a search that's cancelled before any story is still filed, with each alternative"
+    with scenarios {
+  input = """
+    search omar: storm port OR flood
+    cancel: omar
+    search amal: storm port
+    story: Storm nears
+    story: Storm floods roads
+    story: Storm shuts port
+    cancel: amal
+    story: Storm and flood keep port shut
+    """
+
+  expected = """
+    Stories that matched or caused a move
+      story  headline
+      3      Storm shuts port
+
+    Matches
+      search  first filed under  stories
+      omar    2 alternatives     none
+      amal    storm              3
+
+    Alternatives
+      search   words       first filed
+      omar #1  storm port  under storm
+      omar #2  flood       under flood
+
+    Moves
+      after story  search  word (recent count)
+      3            amal    from storm (3) to port (1)
+
+    Cancelled
+      after story  search
+      0            omar
+      3            amal
+
+    Comparisons
+      made by                         count
+      server 1                        0
+      server 2                        0
+      server 3                        3
+      server 4                        0
+      all servers                     3
+      all servers, had nothing moved  3
+      a single server                 3
+
+    Every search matched exactly the stories that a single server finds, once each.
+
+    """
+
+  expect_report("--brief --loss 100 --duplicates 100 --delay 50 --crashes 20", input, expected)
+}

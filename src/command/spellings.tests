@@ -167,3 +167,100 @@ test "a hamza before و is the same on any seat" with scenarios {
 
   expect_report("--brief --servers 4 {no_faults_or_many()}", input, expected)
 }
+
+test "case, accents and marks are ignored, and initials are joined behind a prefix" with scenarios {
+  input = """
+    search amal: uk
+    search omar: eu 2027
+    search lina: cafe gaza
+    search sami: مستشفى أزمة
+    search zain: k
+    story: رسالة لـU.K. من بيروت
+    story: É.U. summit set for ٢٠٢٧
+    story: Gaza’s CAFÉ reopens
+    story: ازمه في مُسْتَشْفـــي صور
+    story: مستشفيات في أزمة
+    """
+
+  expected = """
+    Stories that matched or caused a move
+      story  headline
+      1      رسالة لـU.K. من بيروت
+      2      É.U. summit set for ٢٠٢٧
+      3      Gaza’s CAFÉ reopens
+      4      ازمه في مُسْتَشْفـــي صور
+
+    Matches
+      search  first filed under  stories
+      amal    uk                 1
+      omar    eu                 2
+      lina    cafe               3
+      sami    مستشفى             4
+      zain    k                  none
+
+    Moves
+      none
+
+    Comparisons
+      made by                         count
+      server 1                        1
+      server 2                        2
+      server 3                        0
+      server 4                        1
+      all servers                     4
+      all servers, had nothing moved  4
+      a single server                 25
+
+    Every search matched exactly the stories that a single server finds, once each.
+
+    """
+
+  expect_report("--brief", input, expected)
+}
+
+test "a search misses the stories that README.md gives as limits, and a word with a keycap"
+    with scenarios {
+  input = """
+    search amal: غزة -علي
+    search omar: ميناء وإضراب
+    search lina: storm or flood
+    search sami: 2027
+    search zain: storm
+    story: غارات على غزة
+    story: إضراب في ميناء بيروت
+    story: Storm and flood
+    story: موازنة عام 2027م
+    story: Storm1\u{fe0f}\u{20e3} nears
+    story: هدوء في غزة
+    """
+
+  expected = """
+    Stories that matched or caused a move
+      story  headline
+      3      Storm and flood
+      6      هدوء في غزة
+
+    Matches
+      search  first filed under  stories
+      amal    غزة                6
+      omar    ميناء              none
+      lina    storm              none
+      sami    2027               none
+      zain    storm              3
+
+    Moves
+      none
+
+    Comparisons
+      made by                         count
+      server 1                        5
+      all servers                     5
+      all servers, had nothing moved  5
+      a single server                 30
+
+    Every search matched exactly the stories that a single server finds, once each.
+
+    """
+
+  expect_report("--brief --servers 1", input, expected)
+}
