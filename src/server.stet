@@ -168,54 +168,21 @@ fn Server.skip_to(edit self, number: StoryNumber) {
 
 fn Server.add_story(edit self, story: Frozen<Story>, edit out: List<Message>) {
   claim @heard_through == story.number
-  claim every news: News, duty: Duty {
-    if (old self).has_heard(news)
-        and @cluster.is_in_turn(@id, old @heard_through, :story(story), news)
-        and (old self).holds_none_twice(old out, news) {
-      @duties(out, duty, news) == (old self).duties(old out, duty, news)
-    }
-  }
-
+  claim @keeps_duties(out, story, old self, old out)
+  claim @keeps_to_cancellations(out, story, old self, old out)
   claim every news: News {
     if (old self).is_sound(old out, news) { @is_sound(out, news) }
   }
 
   claim every news: News {
-    if (old self).has_heard(news)
-        and @cluster.is_in_turn(@id, old @heard_through, :story(story), news) {
-      @has_heard(news)
-    }
-  }
-
-  claim every news: News, cancellations: Cancellations {
-    if (old self).has_heard(news)
-        and @cluster.is_in_turn(@id, old @heard_through, :story(story), news)
-        and (old self).is_ready_for(story.number, cancellations)
-        and (old self).stops_at(cancellations, old out, news) {
-      @stops_at(cancellations, out, news)
-    }
+    if (old self).is_next(story, news) { @has_heard(news) }
   }
 
   proof lemmas.next_story(@cluster, @id, @heard_through, story)
   @heard_through = story.number
   for word in story.words {
-    invariant every news: News, duty: Duty {
-      if (old self).has_heard(news)
-          and @cluster.is_in_turn(@id, old @heard_through, :story(story), news)
-          and (old self).holds_none_twice(old out, news) {
-        @duties(out, duty, news) == (old self).duties(old out, duty, news)
-      }
-    }
-
-    invariant every news: News, cancellations: Cancellations {
-      if (old self).has_heard(news)
-          and @cluster.is_in_turn(@id, old @heard_through, :story(story), news)
-          and (old self).is_ready_for(story.number, cancellations)
-          and (old self).stops_at(cancellations, old out, news) {
-        @stops_at(cancellations, out, news)
-      }
-    }
-
+    invariant @keeps_duties(out, story, old self, old out)
+    invariant @keeps_to_cancellations(out, story, old self, old out)
     invariant every other: Word {
       @has_gained(
         old self,
@@ -233,7 +200,7 @@ fn Server.add_story(edit self, story: Frozen<Story>, edit out: List<Message>) {
 fn Server.add_to_shelf(edit self, word: Word, story: Frozen<Story>, edit out: List<Message>) {
   claim every news: News, duty: Duty {
     if is_numbered(news)
-        and identical(@stories_of(word), stories_with(word, news, @heard_through))
+        and @has_full_history(word, news)
         and (old self).holds_none_twice(old out, news) {
       @duties(out, duty, news) == (old self).duties(old out, duty, news)
     }
@@ -258,7 +225,7 @@ fn Server.add_to_shelf(edit self, word: Word, story: Frozen<Story>, edit out: Li
   for at, filing in take filings {
     invariant every news: News, duty: Duty {
       if is_numbered(news)
-          and identical(@stories_of(word), stories_with(word, news, @heard_through))
+          and @has_full_history(word, news)
           and (old self).holds_none_twice(old out, news) {
         @duties(out, duty, news) + filings_duties(waiting[at..], duty, news)
           == (old self).duties(old out, duty, news)
@@ -281,7 +248,7 @@ fn Server.add_to_shelf(edit self, word: Word, story: Frozen<Story>, edit out: Li
 
     prove every news: News {
       if is_numbered(news)
-          and identical(@stories_of(word), stories_with(word, news, @heard_through))
+          and @has_full_history(word, news)
           and (old self).holds_none_twice(old out, news) {
         @duties(out, :hold(filing.alternative.id()), news) <= 0
       }
@@ -296,10 +263,7 @@ fn Server.add_to_shelf(edit self, word: Word, story: Frozen<Story>, edit out: Li
 fn Server.shelve(edit self, take filing: Filing, edit out: List<Message>) {
   claim every news: News, duty: Duty {
     if is_numbered(news)
-        and identical(
-          (old self).stories_of((old filing).word),
-          stories_with((old filing).word, news, @heard_through),
-        )
+        and (old self).has_full_history((old filing).word, news)
         and not (old @reviews).has((old filing).alternative.id()) {
       @duties(out, duty, news)
         == (old self).duties(old out, duty, news) + duties.of_filing(old filing, duty, news)
@@ -326,8 +290,7 @@ fn Server.shelve(edit self, take filing: Filing, edit out: List<Message>) {
   progress = filing.catch_up(shelf.history, @cluster.policy, cancelled_after else Int.max_value())
   @comparisons += progress.comparisons
   prove every news: News, duty: Duty {
-    if is_numbered(news)
-        and identical(shelf.history.stories, stories_with(filing.word, news, @heard_through)) {
+    if is_numbered(news) and (old self).has_full_history(filing.word, news) {
       duties.of_filing(old filing, duty, news)
         == duties.of_filing(filing, duty, news)
           + duties.of_matches(filing.alternative.search.name, progress.matches, duty)

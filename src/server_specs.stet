@@ -17,13 +17,21 @@ spec fn Server.has_gained(
   identical(@stories_of(word), if is_added { earlier + [story] } else { earlier })
 }
 
-// The history of each of the server's words is just that word's stories up to `heard_through`.
+// The word's history is just that word's stories up to `heard_through`.
+spec fn Server.has_full_history(self, word: Word, news: [Frozen<Story>]) -> Bool {
+  identical(@stories_of(word), stories_with(word, news, @heard_through))
+}
+
+// The same is true of each of the server's words.
 pub spec fn Server.has_heard(self, news: [Frozen<Story>]) -> Bool {
   every word: Word {
-    if @is_home_of(word) {
-      identical(@stories_of(word), stories_with(word, news, @heard_through))
-    }
+    if @is_home_of(word) { @has_full_history(word, news) }
   }
+}
+
+// The story is the desk's next message, and the server has all of its stories before that.
+spec fn Server.is_next(self, story: Frozen<Story>, news: [Frozen<Story>]) -> Bool {
+  @has_heard(news) and @cluster.is_in_turn(@id, @heard_through, :story(story), news)
 }
 
 // What the server holds belongs here, and the counts that it has collected or sent are true.
@@ -86,7 +94,7 @@ spec fn Server.is_current(
 ) -> Bool {
   is_numbered(news)
     and @is_home_of(word)
-    and identical(@stories_of(word), stories_with(word, news, @heard_through))
+    and @has_full_history(word, news)
     and @is_ready_for(@heard_through, cancellations)
 }
 
@@ -130,6 +138,38 @@ pub spec fn Server.awaits(self, answer: Answer) -> Bool {
 
 spec fn Server.holds_none_twice(self, sent: [Message], news: [Frozen<Story>]) -> Bool {
   every id: AlternativeId { @duties(sent, :hold(id), news) <= 1 }
+}
+
+// Dealing with the story loses no duty, and copies none. `before` is the server as the story came.
+spec fn Server.keeps_duties(
+  self,
+  sent: [Message],
+  story: Frozen<Story>,
+  before: Server,
+  sent_before: [Message],
+) -> Bool {
+  every news: News, duty: Duty {
+    if before.is_next(story, news) and before.holds_none_twice(sent_before, news) {
+      @duties(sent, duty, news) == before.duties(sent_before, duty, news)
+    }
+  }
+}
+
+// Dealing with the story goes past no cancellation, if the server had heard of each in time.
+spec fn Server.keeps_to_cancellations(
+  self,
+  sent: [Message],
+  story: Frozen<Story>,
+  before: Server,
+  sent_before: [Message],
+) -> Bool {
+  every news: News, cancellations: Cancellations {
+    if before.is_next(story, news)
+        and before.is_ready_for(story.number, cancellations)
+        and before.stops_at(cancellations, sent_before, news) {
+      @stops_at(cancellations, sent, news)
+    }
+  }
 }
 
 // The message isn't a second copy of an alternative, or a reply that the server isn't waiting for.
