@@ -17,7 +17,7 @@
 // The claims here are about one message. newsroom.stet proves that their conditions always hold.
 part server_specs, proofs/server
 
-import ./alternative { AlternativeId }
+import ./alternative { AlternativeId, reports_between }
 import ./cutoffs
 import ./duties { Duty }
 import ./filing { Filing }
@@ -133,7 +133,7 @@ pub fn Server.handle(edit self, message: ToServer, edit out: List<Message>) {
     :cancellation(cancellation) => {
       @skip_to(cancellation.after)
 
-      // This ends all of its alternatives at once. `shelve` drops each when its shelf is next used,
+      // This ends all of its alternatives at once. Each is dropped when its shelf is next used,
       // since looking for them now would take a pass over the shelves for every cancellation.
       @cancelled_after[cancellation.search.name] = cancellation.after
     }
@@ -145,7 +145,7 @@ pub fn Server.handle(edit self, message: ToServer, edit out: List<Message>) {
     :answer(answer) => @add_answer(answer, edit out)
     :handover(filing) => {
       proof review_holds_alternative(self, out, filing.alternative.id())
-      @shelve(filing, edit out)
+      @advance_filing(filing, edit out)
     }
   }
 
@@ -192,12 +192,12 @@ fn Server.add_story(edit self, story: Frozen<Story>, edit out: List<Message>) {
       )
     }
 
-    if @is_home_of(word) { @add_to_shelf(word, story, edit out) }
+    if @is_home_of(word) { @add_story_under(word, story, edit out) }
   }
 }
 
 // Keeps a story under one of its words, and compares it with the alternatives that are filed there.
-fn Server.add_to_shelf(edit self, word: Word, story: Frozen<Story>, edit out: List<Message>) {
+fn Server.add_story_under(edit self, word: Word, story: Frozen<Story>, edit out: List<Message>) {
   claim every news: News, duty: Duty {
     if is_numbered(news)
         and @has_full_history(word, news)
@@ -241,26 +241,14 @@ fn Server.add_to_shelf(edit self, word: Word, story: Frozen<Story>, edit out: Li
     }
 
     // This is the alternative's only copy, so a review of it won't replace another.
-    proof review_holds_alternative(self, out, filing.alternative.id())
-    prove every news: News {
-      filings_duties(waiting[at..], :hold(filing.alternative.id()), news) >= 1
-    }
-
-    prove every news: News {
-      if is_numbered(news)
-          and @has_full_history(word, news)
-          and (old self).holds_none_twice(old out, news) {
-        @duties(out, :hold(filing.alternative.id()), news) <= 0
-      }
-    }
-
-    @shelve(filing, edit out)
+    proof review_would_be_second_copy(self, out, waiting[at..])
+    @advance_filing(filing, edit out)
   }
 }
 
-// Brings a filing up to date, and leaves it under its word unless that calls for a review.
-// One that's cancelled only goes as far as its cancellation, and is then dropped.
-fn Server.shelve(edit self, take filing: Filing, edit out: List<Message>) {
+// Compares a filing with the stories that it hasn't seen, up to any cancellation, and reports its
+// matches. It then goes to one place: under review, on the shelf, or among the dropped.
+fn Server.advance_filing(edit self, take filing: Filing, edit out: List<Message>) {
   claim every news: News, duty: Duty {
     if is_numbered(news)
         and (old self).has_full_history((old filing).word, news)
@@ -288,31 +276,9 @@ fn Server.shelve(edit self, take filing: Filing, edit out: List<Message>) {
   cancelled_after = @cancellation_of(filing.alternative.search.name)
   edit shelf = @shelves.get_or_insert_by(filing.word, () => Shelf {})
   progress = filing.catch_up(shelf.history, @cluster.policy, cancelled_after else Int.max_value())
+  proof sheds_just_its_matches(old self, old filing, filing)
+  proof stops_at_its_cancellation(old self, old filing, filing, progress.needs_review)
   @comparisons += progress.comparisons
-  prove every news: News, duty: Duty {
-    if is_numbered(news) and (old self).has_full_history(filing.word, news) {
-      duties.of_filing(old filing, duty, news)
-        == duties.of_filing(filing, duty, news)
-          + duties.of_matches(filing.alternative.search.name, progress.matches, duty)
-    }
-  } by {
-    duties.catching_up(old filing, filing, @heard_through, duty, news)
-  }
-
-  prove every news: News, cancellations: Cancellations {
-    if (old self).is_current(filing.word, cancellations, news)
-        and (old self).stops_at(cancellations, old out, news)
-        and cutoffs.allow_filing(cancellations, old filing) {
-      cutoffs.allow_filing(cancellations, filing)
-        and (progress.needs_review
-          or cancelled_after is none
-          or cutoffs.allow_dropping(cancellations, filing, news))
-    }
-  } by {
-    lemmas.heard_no_further(filing.word, news, @heard_through)
-    lemmas.all_are_heard(filing.word, news, @heard_through)
-  }
-
   report_matches(filing.alternative.search.name, progress.matches, edit out)
   if progress.needs_review {
     @start_review(filing, :hot_word, edit out)

@@ -1,9 +1,76 @@
-// What can be told of a server from its duties.
+// Why a server's steps keep its claims, and what can be told of a server from its duties.
 part of server
 
 proof fn review_holds_alternative(server: Server, sent: [Message], id: AlternativeId) {
   claim every news: News {
     server.duties(sent, :hold(id), news) >= Int(server.reviews.has(id))
+  }
+}
+
+// `waiting` has been taken off a shelf, and its first filing is the next to be advanced.
+proof fn review_would_be_second_copy(server: Server, sent: [Message], waiting: [Filing]) {
+  require waiting.size > 0
+
+  spec id = waiting[0].alternative.id()
+  claim every news: News {
+    server.duties(sent, :hold(id), news) + filings_duties(waiting, :hold(id), news)
+      >= 1 + Int(server.reviews.has(id))
+  }
+
+  review_holds_alternative(server, sent, id)
+}
+
+// In this lemma and the next, `before` and `after` are a filing as it starts and ends a catch-up.
+proof fn sheds_just_its_matches(server: Server, before: Filing, after: Filing) {
+  spec (alternative, stories) = (before.alternative, server.stories_of(before.word))
+  spec (from, to) = (before.compared_through, after.compared_through)
+
+  require identical(alternative, after.alternative), from <= to
+  require from == to or any story in stories { story.number == to }
+
+  claim every news: News, duty: Duty {
+    if is_numbered(news) and server.has_full_history(before.word, news) {
+      duties.of_filing(before, duty, news)
+        == duties.of_filing(after, duty, news) + duties.of_matches(
+          alternative.search.name,
+          reports_between(alternative, stories, from, to),
+          duty,
+        )
+    }
+  } by {
+    duties.catching_up(before, after, server.heard_through, duty, news)
+  }
+}
+
+proof fn stops_at_its_cancellation(
+  server: Server,
+  before: Filing,
+  after: Filing,
+  needs_review: Bool,
+) {
+  spec stories = server.stories_of(before.word)
+  spec (from, to) = (before.compared_through, after.compared_through)
+  spec cancelled_after = server.cancelled_after.get(before.alternative.search.name)
+
+  require identical(before.alternative, after.alternative), before.word == after.word
+  require from == to or any story in stories { story.number == to }
+  require if cancelled_after is some(last) {
+    to <= max(from, last)
+      and (needs_review or every story in stories { story.number <= to or story.number > last })
+  }
+
+  claim every news: News, cancellations: Cancellations {
+    if server.is_current(before.word, cancellations, news)
+        and server.stops_at(cancellations, [], news)
+        and cutoffs.allow_filing(cancellations, before) {
+      cutoffs.allow_filing(cancellations, after)
+        and (needs_review
+          or cancelled_after is none
+          or cutoffs.allow_dropping(cancellations, after, news))
+    }
+  } by {
+    lemmas.heard_no_further(before.word, news, server.heard_through)
+    lemmas.all_are_heard(before.word, news, server.heard_through)
   }
 }
 
