@@ -47,12 +47,7 @@ pub fn Filing.new(alternative: Alternative) -> Filing {
 
 // Compares the alternative with the stories that it hasn't seen in `history`, which is its word's,
 // and with none after story `through`. It stops early, after a story that calls for a review.
-pub fn Filing.catch_up(
-  edit self,
-  history: History,
-  policy: Policy,
-  through: Int = Int.max_value(),
-) -> Progress {
+pub fn Filing.catch_up(edit self, history: History, policy: Policy, through: Int) -> Progress {
   claim identical(@alternative, old @alternative) and @word == old @word
   claim old @compared_through <= @compared_through <= max(old @compared_through, through)
   claim @compared_through == old @compared_through

@@ -2,6 +2,7 @@ import ./feed
 import ./news { Story }
 
 const policy = Policy { window: 6, hot: 2 }
+const no_cancellation = Int.max_value()
 
 fn filing_of(terms: Str) -> Filing {
   Filing(Alternative { search: feed.parse("search amal: {terms}").searches["amal"], index: 0 })
@@ -23,8 +24,9 @@ fn counts_of(port: Size, strike: Size) -> Map<Word, Size> {
 test "a search sees each story once" {
   var filing = filing_of("port -wine")
   history = history_of(["port", "port wine", "port strike"])
-  expect filing.catch_up(history, policy) == Progress { matches: [1, 3], comparisons: 3 }
-  expect filing.catch_up(history, policy) == Progress {}
+  expect filing.catch_up(history, policy, no_cancellation)
+    == Progress { matches: [1, 3], comparisons: 3 }
+  expect filing.catch_up(history, policy, no_cancellation) == Progress {}
 }
 
 test "a search goes no further than the story that it's given" {
@@ -38,7 +40,8 @@ test "a search goes no further than the story that it's given" {
 
 test "a search stops at the story that makes its word hot" {
   var filing = filing_of("port strike")
-  expect filing.catch_up(history_of(["port", "port strike", "port strike"]), policy)
+  history = history_of(["port", "port strike", "port strike"])
+  expect filing.catch_up(history, policy, no_cancellation)
     == Progress { matches: [2], comparisons: 2, needs_review: true }
   expect filing.compared_through == 2
 }
@@ -46,7 +49,7 @@ test "a search stops at the story that makes its word hot" {
 test "a search that stays is reviewed when the count doubles, and then once in each window" {
   var filing = filing_of("port strike"), reviews = List<StoryNumber>()
   history = history_of(List.filled(17, "port"))
-  while filing.catch_up(history, policy).needs_review {
+  while filing.catch_up(history, policy, no_cancellation).needs_review {
     reviews.push(filing.compared_through)
     count = history.recent_count(filing.compared_through, policy.window)
     filing.refile(counts_of(count, count))

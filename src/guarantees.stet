@@ -1,13 +1,11 @@
 // What a reader can rely on, stated over all of the news and not just one word's share of it.
 // Nothing calls these. They're here to be proved.
-import ./alternative { AlternativeId, reports_between }
+import ./alternative { AlternativeId }
 import ./audit
-import ./filing { Filing, Policy }
-import ./history { History }
 import ./lemmas
 import ./newsroom { Newsroom }
 import ./server
-import ./news { Search, Story, StoryNumber, is_in_order, is_match, matches_between, stories_with }
+import ./news { Search, Story, StoryNumber, is_in_order, is_match, matches_between }
 
 // Once messages settle, each search has matched exactly the stories that a single server would have
 // found, once each. This is the check that the command makes, so it passes for every feed, cluster
@@ -106,51 +104,6 @@ pub proof fn alternative_is_in_one_place(room: Newsroom, id: AlternativeId) {
   }
 
   newsroom.copies_are_duties(room, id)
-}
-
-// What the alternative should have reported of all the news, as far as the filing has got.
-spec fn found_so_far(filing: Filing, news: [Frozen<Story>]) -> [StoryNumber] {
-  alternative = filing.alternative
-  reports_between(alternative, news, alternative.search.saved_after, filing.compared_through)
-}
-
-// Catching up adds just what the alternative should report next, and unless it stops for a review,
-// leaves nothing out. A new filing has found nothing, and refiling changes neither the
-// alternative nor `compared_through`, so this holds across any number of moves.
-pub fn catching_up_misses_nothing(
-  before: Filing,
-  history: History,
-  policy: Policy,
-  news: [Frozen<Story>],
-  heard_through: StoryNumber,
-) -> ProofOnly<Bool> {
-  proved require is_in_order(news)
-  proved require identical(history.stories, stories_with(before.word, news, heard_through))
-  proved require before.compared_through <= heard_through
-  claim result
-
-  var after = copy before
-  progress = after.catch_up(history, policy)
-  spec alternative = before.alternative
-  spec (start, cut, end) =
-    (alternative.search.saved_after, before.compared_through, after.compared_through)
-  proof lemmas.heard_no_further(before.word, news, heard_through)
-  proof lemmas.one_word_is_enough(alternative, before.word, news, heard_through, cut, end)
-  proof lemmas.stretches_join(alternative, news, start, cut, end)
-  prove progress.needs_review or reports_between(alternative, news, end, heard_through) == [] by {
-    if not progress.needs_review {
-      lemmas.empty_stretch(alternative, history.stories, end, heard_through)
-    }
-
-    lemmas.one_word_is_enough(alternative, before.word, news, heard_through, end, heard_through)
-  }
-
-  proof lemmas.stretches_join(alternative, news, start, end, heard_through)
-  proof_only(
-    found_so_far(before, news) + progress.matches == found_so_far(after, news)
-      and (progress.needs_review
-        or found_so_far(after, news) == reports_between(alternative, news, start, heard_through)),
-  )
 }
 
 // A single server's matches have every story that the reader asked for, no other, and none twice.

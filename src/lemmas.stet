@@ -8,7 +8,7 @@ import ./news {
 import ./protocol { Cluster }
 import ./words { Word }
 
-pub proof fn empty_stretch(
+proof fn empty_stretch(
   alternative: Alternative,
   stories: [Frozen<Story>],
   after: Int,
