@@ -5,7 +5,7 @@ import ./audit
 import ./lemmas
 import ./newsroom { Newsroom }
 import ./server
-import ./news { Search, Story, StoryNumber, is_in_order, is_match, matches_between }
+import ./news { StoryNumber, is_match, matches_between }
 
 // Once messages settle, each search has matched exactly the stories that a single server would have
 // found, once each. This is the check that the command makes, so it passes for every feed, cluster
@@ -49,7 +49,7 @@ pub proof fn no_match_is_false_or_repeated(room: Newsroom, name: Text, number: S
   }
 
   newsroom.told_of(room, search, number)
-  lemmas.numbered_match(
+  lemmas.each_match_is_listed_once(
     search,
     room.feed.stories,
     search.saved_after,
@@ -104,26 +104,4 @@ pub proof fn alternative_is_in_one_place(room: Newsroom, id: AlternativeId) {
   }
 
   newsroom.copies_are_duties(room, id)
-}
-
-// A single server's matches have every story that the reader asked for, no other, and none twice.
-pub proof fn each_match_is_listed_once(
-  search: Search,
-  news: [Frozen<Story>],
-  after: Int,
-  through: Int,
-  number: StoryNumber,
-) {
-  require is_in_order(news)
-  claim matches_between(search, news, after, through).count_of(number)
-    == if after < number <= through
-        and any story in news { story.number == number and is_match(search, story) } {
-          1
-        } else {
-          0
-        }
-
-  if news.size > 0 {
-    each_match_is_listed_once(search, news[..news.size - 1], after, through, number)
-  }
 }

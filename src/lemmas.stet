@@ -60,20 +60,25 @@ pub proof fn stretches_join(
   }
 }
 
-pub proof fn numbered_match(
+// A single server's matches have every story that the reader asked for, no other, and none twice.
+pub proof fn each_match_is_listed_once(
   search: Search,
   news: [Frozen<Story>],
   after: Int,
   through: Int,
   number: StoryNumber,
 ) {
-  require is_numbered(news)
-  claim matches_between(search, news, after, through).count_of(number) == Int(
-    after < number <= through and 1 <= number <= news.size and is_match(search, news[number - 1])
-  )
+  require is_in_order(news)
+  claim matches_between(search, news, after, through).count_of(number)
+    == if after < number <= through
+        and any story in news { story.number == number and is_match(search, story) } {
+          1
+        } else {
+          0
+        }
 
   if news.size > 0 {
-    numbered_match(search, news[..news.size - 1], after, through, number)
+    each_match_is_listed_once(search, news[..news.size - 1], after, through, number)
   }
 }
 
@@ -109,15 +114,6 @@ pub proof fn one_word_is_enough(
 
 pub proof fn heard_no_further(word: Text, news: [Frozen<Story>], through: Int) {
   claim every story in stories_with(word, news, through) { story.number <= through }
-}
-
-pub proof fn is_heard(word: Word, news: [Frozen<Story>], through: Int, number: Int) {
-  require is_numbered(news)
-  claim if 1 <= number <= min(through, news.size) and news[number - 1].words.has(word) {
-    any story in stories_with(word, news, through) { story.number == number }
-  }
-
-  if news.size > 0 { is_heard(word, news[..news.size - 1], through, number) }
 }
 
 pub proof fn all_are_heard(word: Word, news: [Frozen<Story>], through: Int) {

@@ -269,7 +269,7 @@ pub proof fn told_of(room: Newsroom, search: Frozen<Search>, number: StoryNumber
   is_wanted = duty.is_wanted_report(room.feed.cancellations)
   prove is_wanted or told == 0
   prove found == if is_wanted { duties.of_new_search(search, duty, news) } else { 0 } by {
-    lemmas.numbered_match(search, news, search.saved_after, through, number)
+    lemmas.each_match_is_listed_once(search, news, search.saved_after, through, number)
   }
 
   brought_by_search(room.feed, room.desk.items_published, search, number)

@@ -152,7 +152,7 @@ pub proof fn owes_no_report(
   prove every filing in server.dropped { duties.of_filing(filing, duty, news) == 0 }
   prove every word, shelf in server.shelves { filings_duties(shelf.filings, duty, news) == 0 } by {
     prove every filing in shelf.filings { duties.of_filing(filing, duty, news) == 0 } by {
-      if duty is :tell(_, number) { lemmas.is_heard(word, news, server.heard_through, number) }
+      lemmas.all_are_heard(word, news, server.heard_through)
     }
   }
 }
