@@ -4,13 +4,13 @@
 //     search amal: port (strike OR walkout) -football
 //     story: Port workers vote to strike
 //     cancel: amal
-import unicode
 import ./alternative { AlternativeId }
 import ./news {
   Cancellation, Cancellations, Item, Search, Story, StoryNumber, is_match, is_numbered,
 }
 import ./prefixes
 import ./query
+import ./spacing { terms, trim }
 import ./words { Word }
 
 pub type Feed {
@@ -98,28 +98,27 @@ pub spec fn is_listed(
 
 const other_line_breaks: List<Text> = ["\r", "\u{b}", "\u{c}", "\u{85}", "\u{2028}", "\u{2029}"]
 
-const joining_word_message =
-  "AND, NOT and و can't be used: words side by side are all required, and - excludes one"
+pub type Problem =
+  | not_utf8
+  | hidden_line
+  | unknown_line
+  | repeated_name
+  | invalid_query(query.Problem)
+  | not_one_name
+  | unknown_name
+  | already_cancelled
 
-pub table Problem   | message: Str {
-  not_utf8          | "the line isn't UTF-8"
-  hidden_line       | "only LF or CR LF can end a line, but this one has another line break inside it"
-  unknown_line      | "expected `story: HEADLINE`, `search NAME: WORDS` or `cancel: NAME`"
-  repeated_name     | "an earlier search has this name"
-  not_one_word      | "a term is one word, with no punctuation or symbol but a plain - before it"
-  joining_word      | joining_word_message
-  none_required     | "a search must require at least one word"
-  empty_alternative | "each side of OR or أو must require at least one word"
-  misplaced_minus   | "a - can't stand inside brackets, or before a bracket, OR or أو"
-  empty_choice      | "each choice in brackets must require at least one word"
-  one_choice        | "brackets must hold two or more choices, separated by OR in capitals or أو"
-  unpaired_bracket  | "a bracket isn't paired"
-  nested_brackets   | "brackets can't be nested"
-  too_many          | "a search can have at most 64 alternatives, with its brackets multiplied out"
-  contradiction     | "a search can't both require and exclude a word"
-  not_one_name      | "`cancel:` must be followed by exactly one search's name"
-  unknown_name      | "no earlier search has this name, which must be written just as it was saved"
-  already_cancelled | "this search is already cancelled"
+pub fn Problem.message(self) -> Str {
+  match self {
+    :not_utf8 => "the line isn't UTF-8"
+    :hidden_line => "only LF or CR LF can end a line, but this one has another line break inside it"
+    :unknown_line => "expected `story: HEADLINE`, `search NAME: WORDS` or `cancel: NAME`"
+    :repeated_name => "an earlier search has this name"
+    :invalid_query(problem) => problem.message
+    :not_one_name => "`cancel:` must be followed by exactly one search's name"
+    :unknown_name => "no earlier search has this name, which must be written just as it was saved"
+    :already_cancelled => "this search is already cancelled"
+  }
 }
 
 pub data InvalidLine { line_number: Int, problem: Problem }
@@ -164,12 +163,8 @@ fn Feed.add_search(edit self, name: Str, text: Str) {
   }
 
   if @searches.has(name) { fail Problem.repeated_name }
-  typed = query.parse(text)
-  alternatives = typed.alternatives()
-  if alternatives.any(required => contradicts(required, typed.excluded)) {
-    fail Problem.contradiction
-  }
-
+  typed = query.parse(text) catch problem { fail Problem.invalid_query(problem) }
+  alternatives = typed.alternatives() catch problem { fail Problem.invalid_query(problem) }
   for word, spelling in typed.spellings {
     if not @spellings.has(word) { @spellings[word] = spelling }
   }
@@ -187,17 +182,4 @@ fn Feed.cancel(edit self, text: Str) {
   cancellation = Cancellation { search, after: @stories.size }
   @cancellations[name] = cancellation
   @items.push(:cancellation(cancellation))
-}
-
-fn contradicts(required: [Word], excluded: Set<Word>) -> Bool {
-  not excluded.is_empty() and prefixes.words_given_by(required).has_any(excluded)
-}
-
-pub fn terms(text: Str) -> List<Str> {
-  unicode.words(text).map(term => trim(term)).filter(term => not term.is_empty())
-}
-
-// Editors put invisible direction marks around Arabic text, and one mustn't hide a term's `-`.
-pub fn trim(text: Str) -> Str {
-  unicode.trim_where(text, c => c.is_space() or unicode.is_default_ignorable(c))
 }

@@ -1,3 +1,5 @@
+import unicode
+
 test "stories are numbered, and a search follows those after it" {
   feed = parse("# Monday\n\nstory: Rain: at last\nsearch amal: Rain -snow rain\nstory: مطر\n")
   expect feed.items.size == 3
@@ -48,14 +50,15 @@ test "a line that's wrong is refused" {
   expect problem_with([0xff]) == :not_utf8
   expect problem_with(each("rain", "news: rain", "search: a", "search a b: c")) == :unknown_line
   expect problem_with("search first: snow") == :repeated_name
-  expect problem_with(each("search a: covid-19", "search a: rain - snow")) == :not_one_word
-  expect problem_with(each("search a:", "search a: -snow")) == :none_required
-  expect problem_with("search a: snow -Snow") == :contradiction
+  expect problem_with(each("search a: covid-19", "search a: rain - snow"))
+    == :invalid_query(:not_one_word)
+  expect problem_with(each("search a:", "search a: -snow")) == :invalid_query(:none_required)
+  expect problem_with("search a: snow -Snow") == :invalid_query(:contradiction)
 }
 
 test "a search contradicts itself if a required word gives an excluded one" {
   refused = each("الميناء -ميناء", "-مِيناء rain والميناء", "للميناء -الميناء", "بطاقة -طاقة")
-  expect problem_with("search a: {refused}") == :contradiction
+  expect problem_with("search a: {refused}") == :invalid_query(:contradiction)
 }
 
 test "a search may exclude a prefixed form of a required word, or one that gives the same word" {
@@ -176,18 +179,19 @@ test "an excluded word applies to the whole search, wherever it stands" {
 
 test "a search can't exclude a word that any of its alternatives requires" {
   typed = each("storm -flood OR flood", "flood OR storm -flood", "storm -كرة OR الكرة نهائي")
-  expect problem_with("search a: {typed}") == :contradiction
+  expect problem_with("search a: {typed}") == :invalid_query(:contradiction)
 }
 
 test "each alternative has to require a word" {
   typed = each("storm OR", "OR storm", "a OR أو b", "storm OR -football", "-football OR storm")
-  expect problem_with("search a: {typed}") == :empty_alternative
-  expect problem_with("search a: storm -{each("OR", "أو")} flood") == :misplaced_minus
+  expect problem_with("search a: {typed}") == :invalid_query(:empty_alternative)
+  expect problem_with("search a: storm -{each("OR", "أو")} flood")
+    == :invalid_query(:misplaced_minus)
 }
 
 test "a search can have 64 alternatives, counting repeats, and no more" {
   expect alternatives_in("search a: storm{" OR storm".repeat(63)}").size == 64
-  expect problem_with("search a: storm{" OR storm".repeat(64)}") == :too_many
+  expect problem_with("search a: storm{" OR storm".repeat(64)}") == :invalid_query(:too_many)
 }
 
 test "brackets are multiplied out, the leftmost changing slowest" {
@@ -206,11 +210,13 @@ test "a bracket touches its word or stands alone, whatever direction marks are a
 test "a bracket can't touch anything on its outer side" {
   typed =
     each("port(s)", "x(a OR b)", "(a OR b)x", "(a OR b)(c OR d)", "(a OR b)OR c", "(a OR b)-c")
-  expect problem_with("search a: {typed}") == :not_one_word
+  expect problem_with("search a: {typed}") == :invalid_query(:not_one_word)
 }
 
-fn expect_problem(problem: Problem, searches: [Str]) {
-  for typed in searches { expect problem_with("search a: {typed}") == problem }
+fn expect_problem(problem: query.Problem, searches: [Str]) {
+  for typed in searches {
+    expect problem_with("search a: {typed}") == :invalid_query(problem)
+  }
 }
 
 test "brackets that are wrong are refused, each for its own reason" {

@@ -76,7 +76,7 @@ fn main() -> u8 {
   }
 
   news = feed.parse(input) catch e {
-    return report_error(2, "line {e.line_number}: {e.problem.message}")
+    return report_error(2, "line {e.line_number}: {e.problem.message()}")
   }
 
   conclude(news, simulation.run(news.items, options.cluster(), options.faults()), options.brief)

@@ -1,9 +1,27 @@
 // Reads what a reader typed for a search, such as `(port OR ports) strike OR walkout -football`.
-import ./feed { Problem, terms, trim }
 import ./news { Story, has_all }
+import ./prefixes
+import ./spacing { terms, trim }
 import ./words { Word }
 
 const max_alternatives = 64
+
+const joining_word_message =
+  "AND, NOT and و can't be used: words side by side are all required, and - excludes one"
+
+pub table Problem   | message: Str {
+  not_one_word      | "a term is one word, with no punctuation or symbol but a plain - before it"
+  joining_word      | joining_word_message
+  none_required     | "a search must require at least one word"
+  empty_alternative | "each side of OR or أو must require at least one word"
+  misplaced_minus   | "a - can't stand inside brackets, or before a bracket, OR or أو"
+  empty_choice      | "each choice in brackets must require at least one word"
+  one_choice        | "brackets must hold two or more choices, separated by OR in capitals or أو"
+  unpaired_bracket  | "a bracket isn't paired"
+  nested_brackets   | "brackets can't be nested"
+  too_many          | "a search can have at most 64 alternatives, with its brackets multiplied out"
+  contradiction     | "a search can't both require and exclude a word"
+}
 
 // The choices in a pair of brackets. A run of words outside brackets is a group with one choice.
 type Group = List<List<Word>>
@@ -32,11 +50,19 @@ pub spec fn has_one_of(story: Story, choices: [List<Word>]) -> Bool {
 }
 
 // Returns the words that each alternative requires, with the leftmost brackets changing slowest.
+// It fails if there are too many alternatives, or if one contradicts an exclusion.
 pub fn Query.alternatives(self) -> List<List<Word>> {
   claim if succeeds { result.size <= 64 }
   claim if succeeds {
     every story: Story {
       has_one_of(story, result) == any wording in @wordings { has_every_group(story, wording) }
+    }
+  }
+
+  // No alternative's own words would make a story excluded.
+  claim if succeeds {
+    every required in result {
+      every word in @excluded { not prefixes.any_gives(required, word) }
     }
   }
 
@@ -50,7 +76,13 @@ pub fn Query.alternatives(self) -> List<List<Word>> {
     if found.size > max_alternatives { fail Problem.too_many }
   }
 
-  found.map(required => Set.of(required).keys())
+  alternatives = found.map(required => Set.of(required).keys())
+  if alternatives.any(required => contradicts(required, @excluded)) { fail Problem.contradiction }
+  alternatives
+}
+
+fn contradicts(required: [Word], excluded: Set<Word>) -> Bool {
+  not excluded.is_empty() and prefixes.words_given_by(required).has_any(excluded)
 }
 
 fn multiply_out(wording: Wording) -> List<List<Word>> {
