@@ -1,12 +1,12 @@
 fn differences_from(reported: List<StoryNumber>?) -> List<Difference> {
-  news = feed.parse("search amal: rain\nstory: Rain\nstory: Snow\nstory: More rain")
+  parsed = feed.parse("search amal: rain\nstory: Rain\nstory: Snow\nstory: More rain")
   var outcome = Outcome {}
   if reported is some(matches) {
     outcome.first_words[AlternativeId { search: "amal", index: 0 }] = "rain"
     outcome.matches["amal"] = matches
   }
 
-  differences(news, outcome)
+  differences(parsed, outcome)
 }
 
 test "a single server's matches pass" { expect differences_from([1, 3]).is_empty() }
@@ -20,34 +20,34 @@ test "a missed, repeated or false match is noticed, and so is a search that was 
 }
 
 test "a search is judged whole, and needs every alternative to have been filed" {
-  news = feed.parse("search amal: rain OR snow OR hail\nstory: Rain and snow\nstory: Snow")
+  parsed = feed.parse("search amal: rain OR snow OR hail\nstory: Rain and snow\nstory: Snow")
   var outcome = Outcome {}
   for index, word in ["rain", "snow", "hail"] {
     outcome.first_words[AlternativeId { search: "amal", index }] = word
   }
 
   outcome.matches["amal"] = [1, 2]
-  expect differences(news, outcome).is_empty()
+  expect differences(parsed, outcome).is_empty()
   match each(0..3) {
     0 => outcome.matches["amal"] = [1, 1, 2]
     1 => outcome.matches["amal"] = [1]
     else => outcome.first_words.retain((id, _) => id.index != 2)
   }
 
-  expect differences(news, outcome) == [Difference { search: "amal", expected: [1, 2] }]
+  expect differences(parsed, outcome) == [Difference { search: "amal", expected: [1, 2] }]
 }
 
 test "a cancelled search needs the stories before its cancellation, and no later one" {
-  news = feed.parse("search amal: rain\nstory: Rain\nstory: Rain\ncancel: amal\nstory: Rain")
+  parsed = feed.parse("search amal: rain\nstory: Rain\nstory: Rain\ncancel: amal\nstory: Rain")
   var outcome = Outcome {}
   outcome.first_words[AlternativeId { search: "amal", index: 0 }] = "rain"
   outcome.matches["amal"] = [1, 2]
-  expect differences(news, outcome).is_empty()
+  expect differences(parsed, outcome).is_empty()
   match each(0..3) {
     0 => outcome.matches["amal"] = [1, 2, 3]
     1 => outcome.matches["amal"] = [1]
     else => outcome.first_words.clear()
   }
 
-  expect differences(news, outcome) == [Difference { search: "amal", expected: [1, 2] }]
+  expect differences(parsed, outcome) == [Difference { search: "amal", expected: [1, 2] }]
 }

@@ -19,13 +19,13 @@ test "the count without moves is that of a run in which no word gets hot" (world
 }
 
 test "a single server compares each alternative with each later story, even a repeated one" {
-  news =
+  parsed =
     feed.parse("story: a\nsearch amal: a OR (a OR b) c OR a\nstory: a\nsearch omar: b\nstory: b")
-  expect on_single_server(news) == 4 * 2 + 1
+  expect on_single_server(parsed) == 4 * 2 + 1
 }
 
 test "both baselines count only the stories between saving and cancelling" {
-  news = feed.parse("""
+  parsed = feed.parse("""
     story: a b
     search amal: a OR b
     search omar: a
@@ -42,6 +42,6 @@ test "both baselines count only the stories between saving and cancelling" {
     (AlternativeId { search: "omar", index: 0 }, "a"),
   ])
 
-  expect on_single_server(news) == 2 * 2
-  expect without_moves(news, Outcome { first_words }) == 1
+  expect on_single_server(parsed) == 2 * 2
+  expect without_moves(parsed, Outcome { first_words }) == 1
 }

@@ -55,8 +55,8 @@ test "a story goes to the servers for its words, once each" {
 test "a cancellation goes to the servers for every required word, once each" {
   cluster = Cluster { servers: 1000, policy: Policy { window: 5, hot: 2 } }
   var desk = Desk(cluster)
-  news = feed.parse("search amal: (port OR dock) strike -wine\ncancel: amal")
-  cancellation = news.cancellations["amal"]
+  parsed = feed.parse("search amal: (port OR dock) strike -wine\ncancel: amal")
+  cancellation = parsed.cancellations["amal"]
   expect desk.publish(:cancellation(cancellation)) == ["port", "strike", "dock"].map(word => {
     Message.to_server(cluster.home_of(word), :cancellation(cancellation))
   })

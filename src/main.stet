@@ -42,12 +42,12 @@ fn report_error(exit_code: u8, message: Str) -> u8 {
 }
 
 // Checks a run against a single server, prints its report, and returns the exit code.
-fn conclude(news: Feed, run: Run, is_brief: Bool) -> u8 {
-  claim result == 3 or result == if audit.is_all_right(news, run.outcome) { 0 } else { 1 }
+fn conclude(feed: Feed, run: Run, is_brief: Bool) -> u8 {
+  claim result == 3 or result == if audit.is_all_right(feed, run.outcome) { 0 } else { 1 }
   claim (result == 3) == (io.with_stdout failed _)
 
-  differences = audit.differences(news, run.outcome)
-  io.with_stdout(add => add(report.render(news, run, differences, is_brief))) catch e {
+  differences = audit.differences(feed, run.outcome)
+  io.with_stdout(add => add(report.render(feed, run, differences, is_brief))) catch e {
     return report_error(3, "the output is incomplete: {e.text()}")
   }
 
@@ -56,18 +56,18 @@ fn conclude(news: Feed, run: Run, is_brief: Bool) -> u8 {
 
 fn main() -> u8 {
   // Once a feed has been read, it's run, and the exit code is that of checking that run against it.
-  claim after feed.parse(_) returned news {
+  claim after feed.parse(_) returned parsed {
     any simulation.run(items, _, _) returned run {
-      identical(items, news.items)
-        and (result == 3 or result == if audit.is_all_right(news, run.outcome) { 0 } else { 1 })
+      identical(items, parsed.items)
+        and (result == 3 or result == if audit.is_all_right(parsed, run.outcome) { 0 } else { 1 })
     }
   }
 
   // The report is of that same run, and its verdict is that of the same check.
-  claim before report.render(shown_news, shown_run, differences, _) {
-    (last feed.parse(_) returned news and identical(news, shown_news))
+  claim before report.render(shown_feed, shown_run, differences, _) {
+    (last feed.parse(_) returned parsed and identical(parsed, shown_feed))
       and (last simulation.run(_, _, _) returned run and identical(run, shown_run))
-      and differences.is_empty() == audit.is_all_right(shown_news, shown_run.outcome)
+      and differences.is_empty() == audit.is_all_right(shown_feed, shown_run.outcome)
   }
 
   options = cli.read<Options>("refile") catch e { return cli.report(e) }
@@ -75,9 +75,9 @@ fn main() -> u8 {
     return report_error(2, "{e}")
   }
 
-  news = feed.parse(input) catch e {
+  parsed = feed.parse(input) catch e {
     return report_error(2, "line {e.line_number}: {e.problem.message()}")
   }
 
-  conclude(news, simulation.run(news.items, options.cluster(), options.faults()), options.brief)
+  conclude(parsed, simulation.run(parsed.items, options.cluster(), options.faults()), options.brief)
 }

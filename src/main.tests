@@ -225,14 +225,14 @@ test "a feed can't send control characters to the terminal" with scenarios {
 }
 
 test "each option reaches the simulation" with scenarios {
-  news = feed.parse(rain)
+  parsed = feed.parse(rain)
   cluster = Cluster { servers: 2, policy: Policy { window: 3, hot: 1 } }
   packets = PacketFaults { loss: 40, duplicates: 70, max_delay: 9 }
-  run = simulation.run(news.items, cluster, Faults { seed: 8, packets, crashes: 6 })
+  run = simulation.run(parsed.items, cluster, Faults { seed: 8, packets, crashes: 6 })
   with_tool(() => {
     faults = "--loss 40 --duplicates 70 --delay 9 --seed 8 --crashes 6"
     expect run_command("rain.txt --servers 2 --window 3 --hot 1 {faults}").stdout
-      == report.render(news, run, [])
+      == report.render(parsed, run, [])
   })
 }
 
@@ -255,11 +255,11 @@ test "an option that's out of range exits with 2" with scenarios {
 
 // No feed makes the servers go wrong, so this stands in for a main whose servers missed a story.
 fn main_that_misses_a_story() -> u8 {
-  news = feed.parse(rain) catch _ { panic("the feed is valid") }
+  parsed = feed.parse(rain) catch _ { panic("the feed is valid") }
   options = Options { file: none }
-  var run = simulation.run(news.items, options.cluster(), options.faults())
+  var run = simulation.run(parsed.items, options.cluster(), options.faults())
   run.outcome.matches["lina"].clear()
-  conclude(news, run, is_brief: false)
+  conclude(parsed, run, is_brief: false)
 }
 
 test "a run that's wrong says so, and exits with 1" with scenarios {

@@ -6,7 +6,7 @@ const alone = Cluster { servers: 1, policy: Policy { window: 10, hot: 2 } }
 const amal = AlternativeId { search: "amal", index: 0 }
 
 // Returns a desk that has sent a search and a story that matches, and the packet that holds both.
-fn desk_with_news() -> (Node, Packet) {
+fn desk_and_packet() -> (Node, Packet) {
   var desk = Node.start(:desk, alone, Journal())
   for item in feed.parse("search amal: rain\nstory: Rain").items { desk.publish(item) }
   [packet] = desk.sync() else panic("expected one packet")
@@ -22,25 +22,25 @@ fn Node.exchange(edit self, packet: Packet) -> Packet {
 }
 
 test "a server reports a match, and acknowledges what it was sent" {
-  (_, news) = desk_with_news()
+  (_, packet) = desk_and_packet()
   var server = Node.start(:server(0), alone, Journal())
-  reply = server.exchange(news)
+  reply = server.exchange(packet)
   expect reply.acknowledged == 2
   expect reply.batch.messages == [:to_desk(:filed(amal, "rain")), :to_desk(:matched("amal", 1))]
 }
 
-test "a server that crashes before its sync does the same when it's sent the news again" {
-  (_, news) = desk_with_news()
+test "a server that crashes before its sync does the same when it's sent the packet again" {
+  (_, packet) = desk_and_packet()
   var steady = Node.start(:server(0), alone, Journal()), crashing = copy steady
-  crashing.receive(news)
+  crashing.receive(packet)
   crashing = crashing.restarted(each(0, 1, 2))
-  expect crashing.exchange(news) == steady.exchange(news)
+  expect crashing.exchange(packet) == steady.exchange(packet)
 }
 
 test "a match that's sent again after a crash is only recorded once" {
-  (first_desk, news) = desk_with_news()
+  (first_desk, packet) = desk_and_packet()
   var desk = first_desk, server = Node.start(:server(0), alone, Journal())
-  _ = desk.exchange(server.exchange(news))
+  _ = desk.exchange(server.exchange(packet))
   server = server.restarted(0)
   if each(false, true) { desk = desk.restarted(0) }
 
@@ -51,10 +51,10 @@ test "a match that's sent again after a crash is only recorded once" {
 }
 
 test "a packet that was lost is sent again" {
-  (first_desk, news) = desk_with_news()
+  (first_desk, packet) = desk_and_packet()
   var desk = first_desk
   expect desk.awaits_acknowledgment() and desk.sync().is_empty()
   desk.time_out()
   desk.time_out()
-  expect desk.sync() == [news]
+  expect desk.sync() == [packet]
 }

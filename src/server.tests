@@ -7,7 +7,7 @@ import ./news { Cancellation }
 const alone = Cluster { servers: 1, policy: Policy { window: 10, hot: 2 } }
 const amal = AlternativeId { search: "amal", index: 0 }
 
-const strike_news = """
+const strike_feed = """
   search amal: port strike
   story: Port opens
   story: Port strike
@@ -31,7 +31,7 @@ fn answer_of(word: Str, as_of: StoryNumber, count: Size) -> ToServer {
 
 test "a server that's ahead gives the count at the story that was asked about" {
   var server = Server(0, alone)
-  for story in feed.parse(strike_news).stories { _ = server.replies(:story(story)) }
+  for story in feed.parse(strike_feed).stories { _ = server.replies(:story(story)) }
   expect server.replies(:question(question_about("port", 2)))
     == [:to_server(0, answer_of("port", as_of: 2, count: 2))]
 }
@@ -39,7 +39,7 @@ test "a server that's ahead gives the count at the story that was asked about" {
 test "a server that's behind asks the desk once, and answers when it has caught up" {
   var server = Server(0, alone)
   expect server.replies(:question(question_about("port", 3))) == [:to_desk(:what_is_latest(0))]
-  expect server.replies(:story(feed.parse(strike_news).stories[0])).is_empty()
+  expect server.replies(:story(feed.parse(strike_feed).stories[0])).is_empty()
   expect server.replies(:latest_is(3)) == [:to_server(0, answer_of("port", as_of: 3, count: 1))]
 }
 
@@ -52,17 +52,17 @@ test "a server asks the desk again if its reply is older than the question" {
 }
 
 test "stories that arrive during a move are compared once, under the new word" {
-  news = feed.parse(strike_news)
+  parsed = feed.parse(strike_feed)
   var server = Server(0, alone)
-  _ = server.replies(:handover(Filing(Alternative { search: news.searches["amal"], index: 0 })))
-  expect server.replies(:story(news.stories[0])).is_empty()
-  expect server.replies(:story(news.stories[1])) == [
+  _ = server.replies(:handover(Filing(Alternative { search: parsed.searches["amal"], index: 0 })))
+  expect server.replies(:story(parsed.stories[0])).is_empty()
+  expect server.replies(:story(parsed.stories[1])) == [
     :to_desk(:matched("amal", 2)),
     :to_server(0, :question(question_about("port", 2))),
     :to_server(0, :question(question_about("strike", 2))),
   ]
 
-  for story in news.stories[2..] { expect server.replies(:story(story)).is_empty() }
+  for story in parsed.stories[2..] { expect server.replies(:story(story)).is_empty() }
   expect server.replies(answer_of("strike", as_of: 2, count: 1)).is_empty()
   [:to_desk(:moved(move)), :to_server(0, handover)] = server.replies(
     answer_of("port", as_of: 2, count: 2)
@@ -82,15 +82,15 @@ test "stories that arrive during a move are compared once, under the new word" {
 }
 
 fn amal_filed() -> ToServer {
-  :handover(Filing(Alternative { search: feed.parse(strike_news).searches["amal"], index: 0 }))
+  :handover(Filing(Alternative { search: feed.parse(strike_feed).searches["amal"], index: 0 }))
 }
 
 fn amal_cancelled(after: StoryNumber) -> ToServer {
-  :cancellation(Cancellation { search: feed.parse(strike_news).searches["amal"], after })
+  :cancellation(Cancellation { search: feed.parse(strike_feed).searches["amal"], after })
 }
 
 test "an alternative that's cancelled on its shelf is never compared again, and is dropped" {
-  stories = feed.parse(strike_news).stories
+  stories = feed.parse(strike_feed).stories
   var server = Server(0, alone)
   _ = server.replies(amal_filed())
   _ = server.replies(:story(stories[0]))
@@ -104,7 +104,7 @@ test "an alternative that's cancelled on its shelf is never compared again, and 
 }
 
 test "an alternative that arrives after its cancellation gets just the stories before that" {
-  stories = feed.parse(strike_news).stories
+  stories = feed.parse(strike_feed).stories
   var server = Server(0, Cluster { ..alone, policy: Policy { window: 10, hot: 10 } })
   for story in stories[..2] { _ = server.replies(:story(story)) }
   _ = server.replies(amal_cancelled(after: 2))
@@ -114,7 +114,7 @@ test "an alternative that arrives after its cancellation gets just the stories b
 }
 
 test "an alternative that's cancelled during a review finishes its move, and gets no more" {
-  stories = feed.parse(strike_news).stories
+  stories = feed.parse(strike_feed).stories
   var server = Server(0, alone)
   _ = server.replies(amal_filed())
   for story in stories[..2] { _ = server.replies(:story(story)) }

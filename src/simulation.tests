@@ -37,14 +37,14 @@ test "no faults change the model's outcome on a long feed, where crashes interru
 test "a cancellation ends its own search's matches and moves, and changes no other's" {
   seed = each(0..6)
   world = busy_world(seed)
-  news = world.feed()
+  feed = world.feed()
   faults = faults_of(seed, 30, 20, 10, 10)
   cancelled = run_world(world, faults).outcome
-  expect news.cancellations.size >= 3
-  for name, cancellation in news.cancellations {
-    others = news.items.filter(item => not (item is :cancellation(it) and it.search.name == name))
+  expect feed.cancellations.size >= 3
+  for name, cancellation in feed.cancellations {
+    others = feed.items.filter(item => not (item is :cancellation(it) and it.search.name == name))
     kept = run(others, world.cluster(), faults).outcome
-    for search, _ in news.searches {
+    for search, _ in feed.searches {
       expect cancelled.matches_of(search)
         == kept.matches_of(search).filter(story => search != name or story <= cancellation.after)
     }
