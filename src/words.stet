@@ -10,13 +10,15 @@ pub type Word = Text
 const digits = ascii_set("0123456789")
 const zero_width_space = '\u{200b}'
 
+type Reading { word: Word, is_initials: Bool = false }
+
 // Returns the words of `text` in order, with any repeats.
 pub fn split(text: Str) -> List<Word> {
   claim terminates
 
   var found = List<Word>(), rest = text
   loop {
-    word = read_word(edit rest)
+    Reading { word, .. } = read_word(edit rest)
     if not word.is_empty() { found.push(word) }
     (_, separator_size) = rest.decode_char(0) else return found
     rest = rest[separator_size..]
@@ -28,23 +30,25 @@ pub fn only_word(text: Str) -> Word? {
   // With no letter before it, a tatweel is being used as a dash.
   if text.starts_with("{tatweel}") { return none }
   var rest = text
-  word = read_word(edit rest)
-
-  // Only initials have a dot inside them, and they may have a last one too.
-  is_all_read = rest.is_empty() or (rest == "." and text.count(".") > 1)
+  Reading { word, is_initials } = read_word(edit rest)
+  is_all_read = rest.is_empty() or (is_initials and rest == ".")  // U.K. may have its last dot.
   if is_all_read and not word.is_empty() { word } else { none }
 }
 
 // Takes a word off the front of `rest`, with any dots or commas that are inside it. The word is
 // empty if no letter or digit is there.
-fn read_word(edit rest: Str) -> Word {
+fn read_word(edit rest: Str) -> Reading {
   var word = read_run(edit rest)
-  if rest.starts_with(".") and gives_initial(word) { return word + read_more_initials(edit rest) }
+  if rest.starts_with(".") and gives_initial(word) {
+    more = read_more_initials(edit rest)
+    return Reading { word: word + more, is_initials: not more.is_empty() }
+  }
+
   while word.bytes.last() is some('0'..='9') and read_thousands(edit rest) is some(run) {
     word.add(run)
   }
 
-  word
+  Reading { word }
 }
 
 // Takes `.K` from what follows the U of U.K.
