@@ -85,3 +85,12 @@ test "digits are the same in either script" { expect split("٢٠٢٧") == ["2027
 test "a standard spelling stays as it is" (text: Text) {
   for word in split(text) { expect split(word) == [word] }
 }
+
+test "the shortcuts for plain words give the same spelling as the whole rule" {
+  plain = (characters("ASCII") + characters("Arabic")).filter(c => is_plain(c))
+  for first in plain {
+    for second in plain {
+      expect standard_spelling("{first}{second}") == spell_any("{first}{second}")
+    }
+  }
+}
