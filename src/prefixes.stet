@@ -85,11 +85,12 @@ fn add_after_preposition(text: Str, edit found: Set<Word>) {
         or (may_be_left(word, 2) and text == "ال" + word))
   }
 
-  if is_long_enough(text, 3) { found.add(text) }
-  if text.strip_prefix("ال") is some(bare) and is_long_enough(bare, 2) { found.add(bare) }
+  if can_stand_alone(text, 3) { found.add(text) }
+  if text.strip_prefix("ال") is some(bare) and can_stand_alone(bare, 2) { found.add(bare) }
 }
 
-// A number or a Latin word can't be the end of an Arabic one, so any length will do for those.
-fn is_long_enough(left: Str, min_letters: Int) -> Bool {
+// A short Arabic remainder is more likely the end of a word than a word of its own. A number or a
+// Latin word can't be the end of an Arabic one, so any length will do for those.
+fn can_stand_alone(left: Str, min_letters: Int) -> Bool {
   left.get(0) is some('0'..='9' | 'a'..='z') or left.char_count() >= min_letters
 }

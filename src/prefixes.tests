@@ -33,15 +33,18 @@ test "prefixes only come off in order, and once each" {
 test "three letters or digits have to be left, or two behind the article" {
   expect_also("السد", "سد")
   expect_also("والد", "الد")
-  expect_also("لـG20", "g20")
-  expect_also("الـ5G", "5g")
-  expect_also("و٢٠٢٧", "2027")
+  expect_also("ومطر", "مطر")
+  expect_also("وم12", "م12")
+  expect_also("الم5", "م5")
   expect_also(each("فسد", "الم", "ال", "و", ""), "")
 }
 
 test "what's left may be of any length if it starts with a digit or a letter from a to z" {
   expect_also("لـG7", "g7")
+  expect_also("لـG20", "g20")
+  expect_also("الـ5G", "5g")
   expect_also("ب٢٠", "20")
+  expect_also("و٢٠٢٧", "2027")
   expect_also("والـ5", "الـ5 5")
   expect_also("و5م", "5م")
   expect_also("بـÉ", "e")
