@@ -1,8 +1,10 @@
+import ./fixtures { amal }
+
 fn differences_from(reported: List<StoryNumber>?) -> List<Difference> {
   parsed = feed.parse("search amal: rain\nstory: Rain\nstory: Snow\nstory: More rain")
   var outcome = Outcome {}
   if reported is some(matches) {
-    outcome.first_words[AlternativeId { search: "amal", index: 0 }] = "rain"
+    outcome.first_words[amal] = "rain"
     outcome.matches["amal"] = matches
   }
 
@@ -40,7 +42,7 @@ test "a search is judged whole, and needs every alternative to have been filed" 
 test "a cancelled search needs the stories before its cancellation, and no later one" {
   parsed = feed.parse("search amal: rain\nstory: Rain\nstory: Rain\ncancel: amal\nstory: Rain")
   var outcome = Outcome {}
-  outcome.first_words[AlternativeId { search: "amal", index: 0 }] = "rain"
+  outcome.first_words[amal] = "rain"
   outcome.matches["amal"] = [1, 2]
   expect differences(parsed, outcome).is_empty()
   match each(0..3) {

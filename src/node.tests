@@ -1,19 +1,15 @@
-import ./alternative { AlternativeId }
 import ./feed
-import ./filing { Policy }
-
-const alone = Cluster { servers: 1, policy: Policy { window: 10, hot: 2 } }
-const amal = AlternativeId { search: "amal", index: 0 }
+import ./fixtures { amal, one_server }
 
 // Returns a desk that has sent a search and a story that matches, and the packet that holds both.
 fn desk_and_packet() -> (Node, Packet) {
-  var desk = Node.start(:desk, alone, Journal())
+  var desk = Node.start(:desk, one_server, Journal())
   for item in feed.parse("search amal: rain\nstory: Rain").items { desk.publish(item) }
   [packet] = desk.sync() else panic("expected one packet")
   (desk, packet)
 }
 
-fn Node.restarted(self, lost: Size) -> Node { Node.start(@address, alone, @crash(lost)) }
+fn Node.restarted(self, lost: Size) -> Node { Node.start(@address, one_server, @crash(lost)) }
 
 fn Node.exchange(edit self, packet: Packet) -> Packet {
   @receive(packet)
@@ -23,7 +19,7 @@ fn Node.exchange(edit self, packet: Packet) -> Packet {
 
 test "a server reports a match, and acknowledges what it was sent" {
   (_, packet) = desk_and_packet()
-  var server = Node.start(:server(0), alone, Journal())
+  var server = Node.start(:server(0), one_server, Journal())
   reply = server.exchange(packet)
   expect reply.acknowledged == 2
   expect reply.batch.messages == [:to_desk(:filed(amal, "rain")), :to_desk(:matched("amal", 1))]
@@ -31,7 +27,7 @@ test "a server reports a match, and acknowledges what it was sent" {
 
 test "a server that crashes before its sync does the same when it's sent the packet again" {
   (_, packet) = desk_and_packet()
-  var steady = Node.start(:server(0), alone, Journal()), crashing = copy steady
+  var steady = Node.start(:server(0), one_server, Journal()), crashing = copy steady
   crashing.receive(packet)
   crashing = crashing.restarted(each(0, 1, 2))
   expect crashing.exchange(packet) == steady.exchange(packet)
@@ -39,7 +35,7 @@ test "a server that crashes before its sync does the same when it's sent the pac
 
 test "a match that's sent again after a crash is only recorded once" {
   (first_desk, packet) = desk_and_packet()
-  var desk = first_desk, server = Node.start(:server(0), alone, Journal())
+  var desk = first_desk, server = Node.start(:server(0), one_server, Journal())
   _ = desk.exchange(server.exchange(packet))
   server = server.restarted(0)
   if each(false, true) { desk = desk.restarted(0) }

@@ -1,10 +1,8 @@
-import ./filing { Policy }
-import ./protocol { Cluster, CountedWord, Message, ToDesk }
-
-const amal = AlternativeId { search: "amal", index: 0 }
+import ./fixtures { amal, one_server }
+import ./protocol { CountedWord, Message, ToDesk }
 
 fn outcome_of(reports: [ToDesk]) -> Outcome {
-  var desk = Desk(Cluster { servers: 1, policy: Policy { window: 5, hot: 2 } })
+  var desk = Desk(one_server)
   var out = List<Message>()
   for report in reports { desk.handle(report, edit out) }
   Outcome(desk, [])

@@ -1,11 +1,8 @@
 import ./alternative { Alternative }
 import ./feed
 import ./filing { Policy }
+import ./fixtures { amal, one_server }
 import ./news { Cancellation }
-
-// With one server, every message for a server is addressed to 0.
-const alone = Cluster { servers: 1, policy: Policy { window: 10, hot: 2 } }
-const amal = AlternativeId { search: "amal", index: 0 }
 
 const strike_feed = """
   search amal: port strike
@@ -30,21 +27,21 @@ fn answer_of(word: Str, as_of: StoryNumber, count: Size) -> ToServer {
 }
 
 test "a server that's ahead gives the count at the story that was asked about" {
-  var server = Server(0, alone)
+  var server = Server(0, one_server)
   for story in feed.parse(strike_feed).stories { _ = server.replies(:story(story)) }
   expect server.replies(:question(question_about("port", 2)))
     == [:to_server(0, answer_of("port", as_of: 2, count: 2))]
 }
 
 test "a server that's behind asks the desk once, and answers when it has caught up" {
-  var server = Server(0, alone)
+  var server = Server(0, one_server)
   expect server.replies(:question(question_about("port", 3))) == [:to_desk(:what_is_latest(0))]
   expect server.replies(:story(feed.parse(strike_feed).stories[0])).is_empty()
   expect server.replies(:latest_is(3)) == [:to_server(0, answer_of("port", as_of: 3, count: 1))]
 }
 
 test "a server asks the desk again if its reply is older than the question" {
-  var server = Server(0, alone)
+  var server = Server(0, one_server)
   _ = server.replies(:question(question_about("port", 3)))
   _ = server.replies(:question(question_about("strike", 5)))
   expect server.replies(:latest_is(4))
@@ -53,7 +50,7 @@ test "a server asks the desk again if its reply is older than the question" {
 
 test "stories that arrive during a move are compared once, under the new word" {
   parsed = feed.parse(strike_feed)
-  var server = Server(0, alone)
+  var server = Server(0, one_server)
   _ = server.replies(:handover(Filing(Alternative { search: parsed.searches["amal"], index: 0 })))
   expect server.replies(:story(parsed.stories[0])).is_empty()
   expect server.replies(:story(parsed.stories[1])) == [
@@ -91,7 +88,7 @@ fn amal_cancelled(after: StoryNumber) -> ToServer {
 
 test "an alternative that's cancelled on its shelf is never compared again, and is dropped" {
   stories = feed.parse(strike_feed).stories
-  var server = Server(0, alone)
+  var server = Server(0, one_server)
   _ = server.replies(amal_filed())
   _ = server.replies(:story(stories[0]))
   expect server.replies(amal_cancelled(after: 1)).is_empty()
@@ -105,7 +102,7 @@ test "an alternative that's cancelled on its shelf is never compared again, and 
 
 test "an alternative that arrives after its cancellation gets just the stories before that" {
   stories = feed.parse(strike_feed).stories
-  var server = Server(0, Cluster { ..alone, policy: Policy { window: 10, hot: 10 } })
+  var server = Server(0, Cluster { ..one_server, policy: Policy { window: 10, hot: 10 } })
   for story in stories[..2] { _ = server.replies(:story(story)) }
   _ = server.replies(amal_cancelled(after: 2))
   for story in stories[2..] { _ = server.replies(:story(story)) }
@@ -115,7 +112,7 @@ test "an alternative that arrives after its cancellation gets just the stories b
 
 test "an alternative that's cancelled during a review finishes its move, and gets no more" {
   stories = feed.parse(strike_feed).stories
-  var server = Server(0, alone)
+  var server = Server(0, one_server)
   _ = server.replies(amal_filed())
   for story in stories[..2] { _ = server.replies(:story(story)) }
   _ = server.replies(amal_cancelled(after: 2))
