@@ -21,7 +21,7 @@ fn counts_of(port: Size, strike: Size) -> Map<Word, Size> {
   Map.of_pairs([("port", port), ("strike", strike)])
 }
 
-test "a search sees each story once" {
+test "an alternative sees each story once" {
   var filing = filing_of("port -wine")
   history = history_of(["port", "port wine", "port strike"])
   expect filing.catch_up(history, policy, no_cancellation)
@@ -29,7 +29,7 @@ test "a search sees each story once" {
   expect filing.catch_up(history, policy, no_cancellation) == Progress {}
 }
 
-test "a search goes no further than the story that it's given" {
+test "an alternative goes no further than the story that it's given" {
   var filing = filing_of("port")
   history = history_of(["port", "port", "port"])
   expect filing.catch_up(history, policy, through: 0) == Progress {}
@@ -38,7 +38,7 @@ test "a search goes no further than the story that it's given" {
   expect filing.catch_up(history, policy, through: 2) == Progress {}
 }
 
-test "a search stops at the story that makes its word hot" {
+test "an alternative stops at the story that makes its word hot" {
   var filing = filing_of("port strike")
   history = history_of(["port", "port strike", "port strike"])
   expect filing.catch_up(history, policy, no_cancellation)
@@ -46,7 +46,7 @@ test "a search stops at the story that makes its word hot" {
   expect filing.compared_through == 2
 }
 
-test "a search that stays is reviewed when the count doubles, and then once in each window" {
+test "an alternative that stays is reviewed when the count doubles, and then once in each window" {
   var filing = filing_of("port strike"), reviews = List<StoryNumber>()
   history = history_of(List.filled(17, "port"))
   while filing.catch_up(history, policy, no_cancellation).needs_review {
@@ -58,7 +58,7 @@ test "a search that stays is reviewed when the count doubles, and then once in e
   expect reviews == [2, 4, 10, 16]
 }
 
-test "a search moves to a rarer word, and stays on a tie" {
+test "an alternative moves to a rarer word, and stays on a tie" {
   var filing = filing_of("port strike")
   filing.refile(counts_of(3, 2))
   expect filing.word == "strike"
@@ -66,13 +66,13 @@ test "a search moves to a rarer word, and stays on a tie" {
   expect filing.word == "strike"
 }
 
-test "of equally rare words, a search moves to the first" {
+test "of equally rare words, an alternative moves to the first" {
   var filing = filing_of("port strike dock")
   filing.refile(Map.of_pairs([("dock", 1), ("port", 2), ("strike", 1)]))
   expect filing.word == "strike"
 }
 
-test "a search never moves to a word that it excludes" {
+test "an alternative never moves to a word that it excludes" {
   var filing = filing_of("port -strike")
   filing.refile(counts_of(9, 0))
   expect filing.word == "port"

@@ -1,5 +1,5 @@
 // The stories that have had one word, as that word's server keeps them. They give the word's recent
-// count at any story, and let a search that has just moved here catch up.
+// count at any story, and let an alternative that has just moved here catch up.
 import ./news { Story, StoryNumber, is_in_order }
 
 // How many of the latest stories count as recent.
