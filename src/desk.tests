@@ -1,4 +1,7 @@
 // The desk and the servers together, with messages that are never lost but take turns at random.
+// This driver delivers them as real links do, in order between each pair of nodes, and publishes
+// more slowly as more routes get busy. It uses no Newsroom, so it checks the rules apart from the
+// model that the proofs are about. newsroom.tests checks that model.
 import random
 import ./feed
 import ./filing { Policy }

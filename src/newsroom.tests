@@ -1,5 +1,7 @@
 // The claims would also hold of a newsroom that panicked or never settled. These show that it
-// works.
+// works, which the driver in desk.tests can't, since that uses no Newsroom. This one also tries
+// orders that no link gives, since the proofs let a server's messages to one node overtake each
+// other.
 import random
 import ./model { World, busy_world }
 
