@@ -1,5 +1,6 @@
 #!/usr/bin/env python3
-# Checks that the built program, $PROGRAM, isn't much slower when faults make messages pile up.
+# Checks that the built program, $PROGRAM, isn't much slower when work piles up: when faults give a
+# server a backlog of messages, or when a flood of searches is cancelled.
 import os
 import resource
 import subprocess
@@ -8,7 +9,9 @@ SIZE = 40_000
 MAX_SLOWDOWN = 8  # A run that rescans its backlog for each message is many times slower than this.
 
 
-def cpu_seconds(options):
+def cpu_seconds(lines, options):
+    with open("feed", "w") as feed:
+        feed.write("\n".join(lines))
     before = resource.getrusage(resource.RUSAGE_CHILDREN).ru_utime
     command = [os.environ["PROGRAM"], "feed", *options.split()]
     subprocess.run(command, check=True, stdout=subprocess.DEVNULL)
@@ -30,19 +33,24 @@ FEEDS = {
     "moves and matches": searches("a", "storm town{}") + stories("storm town{}", 500),
 }
 
-for queue, lines in FEEDS.items():
-    with open("feed", "w") as feed:
-        feed.write("\n".join(lines))
-    calm = cpu_seconds("--servers 16 --crashes 0 --loss 0")
+
+def check_backlog(queue, lines):
+    calm = cpu_seconds(lines, "--servers 16 --crashes 0 --loss 0")
     for faults in ["--delay 1000", "--loss 100", "--loss 95 --duplicates 100"]:
-        slow = cpu_seconds(f"--servers 16 --crashes 0 {faults}")
+        slow = cpu_seconds(lines, f"--servers 16 --crashes 0 {faults}")
         assert slow < MAX_SLOWDOWN * calm, f"{queue}, {faults}: {slow:.1f} s, not {calm:.1f} s"
 
-# Nor does a cancellation cost a pass over all the other searches that are filed under its word.
-saved = searches("a", "storm town{}")
-seconds = []
-for lines in [saved, saved + [f"cancel: a{n}" for n in range(SIZE)]]:
-    with open("feed", "w") as feed:
-        feed.write("\n".join(lines + stories("storm", 1)))
-    seconds.append(cpu_seconds("--servers 1 --crashes 0 --loss 0"))
-assert seconds[1] < MAX_SLOWDOWN * seconds[0], f"cancelling: {seconds[1]:.1f} s, not {seconds[0]:.1f} s"
+
+# A cancellation mustn't cost a pass over all the other searches that are filed under its word.
+def check_cancellations():
+    saved, story = searches("a", "storm town{}"), stories("storm", 1)
+    cancellations = [f"cancel: a{n}" for n in range(SIZE)]
+    options = "--servers 1 --crashes 0 --loss 0"
+    calm = cpu_seconds(saved + story, options)
+    slow = cpu_seconds(saved + cancellations + story, options)
+    assert slow < MAX_SLOWDOWN * calm, f"cancelling: {slow:.1f} s, not {calm:.1f} s"
+
+
+for queue, lines in FEEDS.items():
+    check_backlog(queue, lines)
+check_cancellations()
