@@ -38,6 +38,8 @@ pub fn only_word(text: Str) -> Word? {
 // Takes a word off the front of `rest`, with any dots or commas that are inside it. The word is
 // empty if no letter or digit is there.
 fn read_word(edit rest: Str) -> Reading {
+  claim rest.size <= old rest.size  // This is why `split` ends.
+
   var word = read_run(edit rest)
   if rest.starts_with(".") and gives_initial(word) {
     more = read_more_initials(edit rest)
