@@ -16,8 +16,6 @@ proof fn review_would_be_second_copy(server: Server, sent: [Message], waiting: [
     server.duties(sent, :hold(id), news) + filings_duties(waiting, :hold(id), news)
       >= 1 + Int(server.reviews.has(id))
   }
-
-  review_holds_alternative(server, sent, id)
 }
 
 // In this lemma and the next, `before` and `after` are a filing as it starts and ends a catch-up.
